@@ -1,0 +1,3 @@
+# knit
+
+Packs colorwork charts into the memory image of an invented knitting machine.

@@ -1,0 +1,8 @@
+. = cream
+# = red
+
+..##.##...
+.#######..
+..#####...
+...###....
+....#.....

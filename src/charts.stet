@@ -1,0 +1,122 @@
+// A colorwork chart, and the text that customers write it in.
+import unicode
+
+pub const needle_count = 200
+
+pub type Width = Int where 1 <= it <= needle_count
+
+// A yarn is known by the character that stands for it in the chart.
+pub type Yarn = Char
+
+// The rows are in knitting order, so the first is the bottom line of the text.
+pub data Chart { width: Width, rows: List<List<Yarn>>, key: Map<Yarn, Text> = Map() }
+  where rows.size > 0 and every row in rows { row.size == width }
+
+pub data BadLine { line_number: Int, mistake: Mistake }
+
+pub type Mistake =
+  | not_a_stitch(column: Int)
+  | too_wide(Int)
+  | uneven(found: Int, expected: Int)
+  | bad_key
+  | named_twice(Yarn)
+  | not_in_key(Yarn)
+
+pub data NoRows {}
+
+pub BadLine is Shown {
+  fn text(self) -> Text {
+    reason = match @mistake {
+      :not_a_stitch(column) => "stitch {column} isn't a single visible character"
+      :too_wide(width) => "the row has {width} stitches, but there are {needle_count} needles"
+      :uneven(found, expected) => "the row is {found} wide, but those above are {expected} wide"
+      :bad_key => "a line of the key should look like \"# = navy\""
+      :named_twice(yarn) => "'{yarn}' is already in the key"
+      :not_in_key(yarn) => "'{yarn}' isn't in the key"
+    }
+
+    "line {@line_number}: {reason}"
+  }
+}
+
+pub NoRows is Shown {
+  fn text(self) -> Text { "the chart has no rows" }
+}
+
+pub fn is_symbol(symbol: Char) -> Bool {
+  not symbol.is_space() and not symbol.is_unsafe_to_print() and unicode.char_width(symbol) > 0
+}
+
+pub fn is_yarn_name(name: Str) -> Bool {
+  not name.is_empty() and name.char_list().all(letter => not letter.is_unsafe_to_print())
+}
+
+fn parse_symbol(text: Str) -> Yarn? {
+  [symbol] = text.char_list() else return none
+  if is_symbol(symbol) { symbol } else { none }
+}
+
+// A row can't hold a space, so it's never mistaken for a line of the key.
+fn is_key_line(line: Str) -> Bool { line.contains(" = ") }
+
+fn add_to_key(edit key: Map<Yarn, Text>, line: Str) {
+  (symbol, some(rest)) = line.cut_text(" = ") else fail Mistake.bad_key
+  yarn = parse_symbol(symbol) else fail Mistake.bad_key
+  name = unicode.trim(rest)
+  if not is_yarn_name(name) { fail Mistake.bad_key }
+  if key.has(yarn) { fail Mistake.named_twice(yarn) }
+  key[yarn] = name
+}
+
+fn parse_row(line: Str, key: Map<Yarn, Text>, expected_width: Int?) -> List<Yarn> {
+  var row = List<Yarn>()
+
+  // Going by graphemes keeps what looks like one stitch from being counted as several.
+  for symbol in unicode.graphemes(line) {
+    yarn = parse_symbol(symbol) else fail Mistake.not_a_stitch(row.size + 1)
+    if not key.is_empty() and not key.has(yarn) { fail Mistake.not_in_key(yarn) }
+    row.push(yarn)
+  }
+
+  if row.size > needle_count { fail Mistake.too_wide(row.size) }
+  if expected_width is some(width) and row.size != width { fail Mistake.uneven(row.size, width) }
+  row
+}
+
+pub fn parse(text: Str) -> Chart {
+  lines = text.lines()
+  var key = Map<Yarn, Text>()
+  for index, line in lines {
+    if not is_key_line(line) { continue }
+    add_to_key(edit key, line) catch mistake { fail BadLine { line_number: index + 1, mistake } }
+  }
+
+  var rows = List<List<Yarn>>()
+  for index, line in lines {
+    if line.is_empty() or is_key_line(line) { continue }
+    row = parse_row(line, key, rows.first()?.size) catch mistake {
+      fail BadLine { line_number: index + 1, mistake }
+    }
+
+    rows.push(row)
+  }
+
+  width = rows.first()?.size else fail NoRows {}
+  used = Set.of(rows.flatten())
+  key.retain((yarn, _) => used.has(yarn))
+  Chart { width, rows: rows.reversed(), key }
+}
+
+// Returns text that `parse` reads, with the pattern repeated from side to side.
+pub fn Chart.draw(self, repeats: Size = 1) -> Text {
+  var text = ""
+  for yarn, name in @key { text.add("{yarn} = {name}\n") }
+  if not @key.is_empty() { text.add("\n") }
+
+  for row in reverse @rows {
+    for yarn in row.repeat(repeats) { text.push_char(yarn) }
+    text.add("\n")
+  }
+
+  text
+}
