@@ -3,10 +3,12 @@ import cli
 import io
 import system
 import ./charts { Chart }
+import ./reports
 
 // Packs colorwork charts into a knitting machine's memory image.
 type Command =
   | draw(file: cli.File, DrawOptions)  // draw a chart
+  | passes(file: cli.File)             // list its passes and yarn changes
 
 data DrawOptions {
   across: Repeats = 1,  // repeat the pattern N times from side to side
@@ -29,6 +31,7 @@ fn print(text: Str) { io.with_stdout(write => write(text)) }
 fn run(command: Command) {
   match command {
     :draw(file, options) => print(read_chart(file).draw(options.across))
+    :passes(file) => print(reports.pass_table(read_chart(file)))
   }
 }
 

@@ -30,3 +30,17 @@ test "a chart that can't be read is named" with scenarios {
     expect run_command("draw gone.txt") == failed(2, "gone.txt: no such file or folder")
   })
 }
+
+test "passes lists the needles and yarn changes, row by row" with scenarios {
+  with_tool(() => {
+    expect run_command("passes peak.txt") == printed("""
+      row  pass  yarn  needles   note
+        1     1  .     11000111  start with . (cream)
+        1     2  #     00111000  change to # (red)
+        2     3  .     11101111  change to . (cream)
+        2     4  #     00010000  change to # (red)
+      2 rows, 4 passes, 3 yarn changes
+
+      """)
+  })
+}
