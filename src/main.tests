@@ -35,11 +35,11 @@ test "passes lists the needles and yarn changes, row by row" with scenarios {
   with_tool(() => {
     expect run_command("passes peak.txt") == printed("""
       row  pass  yarn  needles   note
-        1     1  .     11000111  start with . (cream)
-        1     2  #     00111000  change to # (red)
-        2     3  .     11101111  change to . (cream)
+        1     1  #     00111000  start with # (red)
+        1     2  .     11000111  change to . (cream)
+        2     3  .     11101111
         2     4  #     00010000  change to # (red)
-      2 rows, 4 passes, 3 yarn changes
+      2 rows, 4 passes, 2 yarn changes
 
       """)
   })

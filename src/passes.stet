@@ -42,12 +42,53 @@ fn split_row(row: [Yarn], order: [Yarn]) -> List<Pass> {
   order.map(yarn => Pass { yarn, needles: row.map(stitch => stitch == yarn) })
 }
 
-// Returns the passes of each row.
+// A change is saved whenever a row starts with the yarn that the row below ended on. Working down
+// from the top, this finds the yarns that each row can end on to save one at no cost further up.
+fn best_endings(rows: [List<Yarn>]) -> List<List<Yarn>> {
+  var endings = List<List<Yarn>>(), best_starts = List<Yarn>()
+  for row in reverse rows {
+    yarns = yarns_in(row)
+    ends = yarns.filter(yarn => best_starts.has(yarn))
+
+    // A row of several colors can't start with the only yarn that it should end on.
+    best_starts = if ends is [only] and yarns.size > 1 {
+      yarns.filter(yarn => yarn != only)
+    } else {
+      yarns
+    }
+
+    endings.push(ends)
+  }
+
+  endings.reversed()
+}
+
+// Starts with the yarn that's threaded, if the row uses it, and ends on one of `endings` if it can.
+fn yarn_order(row: [Yarn], threaded: Yarn?, endings: [Yarn]) -> List<Yarn> {
+  claim lists_each_once(result, row)
+
+  last = endings.first_where(yarn => yarn != threaded)
+  yarns_in(row).sorted_by(yarn => if yarn == threaded { 0 } else if yarn == last { 2 } else { 1 })
+}
+
+// Returns the passes of each row, in the order that takes the fewest yarn changes.
 pub fn plan(chart: Chart) -> List<List<Pass>> {
   claim result.size == chart.rows.size
   claim every at, row in chart.rows { knits(result[at], row) }
 
-  chart.rows.map(row => split_row(row, yarns_in(row)))
+  endings = best_endings(chart.rows)
+  var planned = List<List<Pass>>()
+  var threaded: Yarn? = none
+  for at, row in chart.rows {
+    invariant planned.size == at
+    invariant every done in 0..at { knits(planned[done], chart.rows[done]) }
+
+    order = yarn_order(row, threaded, endings[at])
+    planned.push(split_row(row, order))
+    threaded = order.last()
+  }
+
+  planned
 }
 
 // Says whether a yarn has to be threaded before this pass. The first pass always needs one.

@@ -16,3 +16,51 @@ test "each needle gets its charted yarn once, and no pass is wasted" (sample: Sa
     }
   }
 }
+
+fn yarn_sequence(text: Str) -> Text {
+  plan(charts.parse(text)).flatten().map(pass => "{pass.yarn}").join("")
+}
+
+test "the order of a row's yarns looks several rows ahead" {
+  expect yarn_sequence("aa\nab\nab") == "abbaa"
+  expect yarn_sequence("bb\nab\nab") == "baabb"
+}
+
+// Tries every first and last yarn for each row, and keeps the cheapest way to end on each yarn.
+fn fewest_changes(chart: Chart) -> Int? {
+  var costs = Map.of(chart.rows[0], yarn => (yarn, 0))
+  for row in chart.rows {
+    yarns = Set.of(row)
+    var next = Map<Yarn, Int>()
+    for first in yarns {
+      for last in yarns {
+        if first == last and yarns.size > 1 { continue }
+        for threaded, cost in costs {
+          total = cost + yarns.size - (if threaded == first { 1 } else { 0 })
+          next[last] = min(total, next.get(last) else total)
+        }
+      }
+    }
+
+    costs = next
+  }
+
+  costs.values().min()
+}
+
+fn changes_planned(chart: Chart) -> Int {
+  plan(chart).flatten().chunks_by(pass => pass.yarn).size - 1
+}
+
+test "no order takes fewer yarn changes" (sample: Sample) {
+  expect changes_planned(sample.chart()) == fewest_changes(sample.chart())
+}
+
+test "no order takes fewer yarn changes, for every mix of three yarns in five rows" {
+  mixes = ["aaa", "bbb", "ccc", "aab", "cca", "bbc", "abc"]
+  for number in 0..mixes.size.pow(5) {
+    rows = List.filled_by(5, at => mixes[number / mixes.size.pow(at) % mixes.size].char_list())
+    chart = Chart { width: 3, rows }
+    expect changes_planned(chart) == fewest_changes(chart)
+  }
+}
