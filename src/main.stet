@@ -3,15 +3,23 @@ import cli
 import io
 import system
 import ./charts { Chart }
+import ./floats
 import ./reports
+
+const usual_max_float = 5
 
 // Packs colorwork charts into a knitting machine's memory image.
 type Command =
-  | draw(file: cli.File, DrawOptions)  // draw a chart
-  | passes(file: cli.File)             // list its passes and yarn changes
+  | draw(file: cli.File, DrawOptions)     // draw a chart
+  | passes(file: cli.File)                // list its passes and yarn changes
+  | floats(file: cli.File, FloatOptions)  // list its long floats, and exit with 1 if there are any
 
 data DrawOptions {
   across: Repeats = 1,  // repeat the pattern N times from side to side
+}
+
+data FloatOptions {
+  max_float: Size = usual_max_float,  // a float may pass behind N stitches
 }
 
 type Repeats = Int where 1 <= it <= charts.needle_count
@@ -28,11 +36,21 @@ fn read_chart(file: cli.File) -> Chart {
 
 fn print(text: Str) { io.with_stdout(write => write(text)) }
 
-fn run(command: Command) {
+fn check_floats(chart: Chart, limit: Size) -> u8 {
+  claim if succeeds { (result == 0) == floats.longer_than(chart, limit).is_empty() }
+
+  print(reports.float_table(chart, limit))
+  if floats.longer_than(chart, limit).is_empty() { 0 } else { 1 }
+}
+
+fn run(command: Command) -> u8 {
   match command {
     :draw(file, options) => print(read_chart(file).draw(options.across))
     :passes(file) => print(reports.pass_table(read_chart(file)))
+    :floats(file, options) => return check_floats(read_chart(file), options.max_float)
   }
+
+  0
 }
 
 fn report(exit_code: u8, message: Str) -> u8 {
@@ -42,11 +60,9 @@ fn report(exit_code: u8, message: Str) -> u8 {
 fn main() -> u8 {
   command = cli.read<Command>("knit") catch e { return cli.report(e) }
   run(command) catch failure {
-    return match failure {
+    match failure {
       Failure(:unusable_file(message)) => report(2, message)
       io.Error(e) => report(2, e.unquoted())
     }
   }
-
-  0
 }

@@ -44,3 +44,26 @@ test "passes lists the needles and yarn changes, row by row" with scenarios {
       """)
   })
 }
+
+test "floats lists the long ones, and exits with 1 if there are any" with scenarios {
+  with_tool(() => {
+    listing = """
+      row  yarn       length  behind needles
+        1  . (cream)       3  3-5
+        1  # (red)         5  6-2, across the join
+        2  . (cream)       1  4
+        2  # (red)         7  5-3, across the join
+      4 floats longer than 0 stitches (the longest is 7)
+
+      """
+    expect run_command("floats peak.txt --max-float 0")
+      == CommandResult { exit_code: 1, stdout: listing }
+    expect run_command("floats peak.txt").stdout
+      .ends_with("1 float longer than 5 stitches (the longest is 7)\n")
+    expect run_command("floats peak.txt --max-float 7")
+      == printed("0 floats longer than 7 stitches (the longest is 7)\n")
+
+    write_file("stripes.txt", "aaaaaaaa\nbbbbbbbb\n")
+    expect run_command("floats stripes.txt") == printed("no floats\n")
+  })
+}

@@ -1,6 +1,7 @@
 // What the commands print. Rows count up from the bottom and needles from the left, both from 1.
 import unicode
 import ./charts { Chart, Yarn }
+import ./floats { Float }
 import ./passes
 
 fn yarn_label(chart: Chart, yarn: Yarn) -> Text {
@@ -34,4 +35,27 @@ pub fn pass_table(chart: Chart) -> Text {
     changes.with_noun("yarn change"),
   ]
   unicode.format_table(lines, [:right, :right]) + totals.join(", ") + "\n"
+}
+
+fn float_line(chart: Chart, float: Float) -> List<Text> {
+  first = (float.after + 1) % chart.width + 1
+  last = (float.after + float.length) % chart.width + 1
+  needles = if float.length == 1 { "{first}" } else { "{first}-{last}" }
+  place = if float.crosses_join(chart.width) { "{needles}, across the join" } else { needles }
+  yarn = chart.rows[float.row][float.after]
+  ["{float.row + 1}", yarn_label(chart, yarn), "{float.length}", place]
+}
+
+pub fn float_summary(chart: Chart, limit: Size) -> Text {
+  longest = floats.find(chart).map(float => float.length).max() else return "no floats"
+  count = floats.longer_than(chart, limit).size.with_noun("float")
+  "{count} longer than {limit.with_noun("stitch", "stitches")} (the longest is {longest})"
+}
+
+pub fn float_table(chart: Chart, limit: Size) -> Text {
+  summary = "{float_summary(chart, limit)}\n"
+  var lines = floats.longer_than(chart, limit).map(float => float_line(chart, float))
+  if lines.is_empty() { return summary }
+  lines.insert(0, ["row", "yarn", "length", "behind needles"])
+  unicode.format_table(lines, [:right, :left, :right]) + summary
 }

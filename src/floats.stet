@@ -1,0 +1,90 @@
+// A float is the loose strand between two stitches of a yarn, behind stitches of other colors.
+import ./charts { Chart, Yarn }
+
+// The yarn leaves the stitch on needle `after`, and passes behind `length` stitches to its right.
+pub data Float { row: Int, after: Int, length: Int }
+
+// The yarn at a position in fabric that repeats the row without end.
+spec fn yarn_at(row: [Yarn], position: Int) -> Yarn? {
+  if row.size == 0 { none } else { row[position.floor_mod(row.size)] }
+}
+
+// In that fabric, the yarn at `position` is next knitted after exactly `length` other stitches.
+spec fn skips(row: [Yarn], position: Int, length: Int) -> Bool {
+  yarn = yarn_at(row, position)
+  length >= 0
+    and yarn_at(row, position + length + 1) == yarn
+    and every between in position + 1..position + length + 1 { yarn_at(row, between) != yarn }
+}
+
+fn stitches_skipped(row: [Yarn], needle: Int) -> Int {
+  require 0 <= needle < row.size
+  claim skips(row, needle, result)
+  claim result < row.size
+
+  var length = 0
+  while row[(needle + length + 1) % row.size] != row[needle] {
+    invariant 0 <= length < row.size
+    invariant every between in needle + 1..needle + length + 1 {
+      yarn_at(row, between) != row[needle]
+    }
+
+    length += 1
+  }
+
+  length
+}
+
+spec fn is_float(chart: Chart, float: Float) -> Bool {
+  0 <= float.row < chart.rows.size
+    and 0 <= float.after < chart.width
+    and float.length > 0
+    and skips(chart.rows[float.row], float.after, float.length)
+}
+
+// Returns the floats that start in one repeat, from the bottom row up and from left to right.
+pub fn find(chart: Chart) -> List<Float> {
+  claim every float: Float { result.has(float) == is_float(chart, float) }
+
+  var floats = List<Float>()
+  for row, stitches in chart.rows {
+    invariant every float: Float {
+      floats.has(float) == (is_float(chart, float) and float.row < row)
+    }
+
+    for after in 0..chart.width {
+      invariant every float: Float {
+        floats.has(float) == (is_float(chart, float) and (float.row, float.after) < (row, after))
+      }
+
+      length = stitches_skipped(stitches, after)
+      if length > 0 { floats.push(Float { row, after, length }) }
+    }
+  }
+
+  floats
+}
+
+pub fn longer_than(chart: Chart, limit: Size) -> List<Float> {
+  claim every float: Float {
+    result.has(float) == (is_float(chart, float) and float.length > limit)
+  }
+
+  find(chart).filter(float => float.length > limit)
+}
+
+// If a chart passes, no stitch leaves a strand to snag: its yarn is caught again within the limit.
+pub proof fn nothing_snags(chart: Chart, limit: Size, row: Size, needle: Size) {
+  require row < chart.rows.size and needle < chart.width
+  claim if longer_than(chart, limit).is_empty() {
+    any next in needle + 1..needle + limit + 2 {
+      yarn_at(chart.rows[row], next) == chart.rows[row][needle]
+    }
+  }
+
+  length = stitches_skipped(chart.rows[row], needle)
+  prove length == 0 or is_float(chart, Float { row, after: needle, length })
+}
+
+// Says whether the strand is next knitted in the following repeat.
+pub fn Float.crosses_join(self, width: charts.Width) -> Bool { @after + @length + 1 >= width }

@@ -1,0 +1,31 @@
+import ./samples { Sample }
+
+fn spans(line: Str) -> List<(Int, Int)> {
+  find(charts.parse(line)).map(float => (float.after, float.length))
+}
+
+test "a row of one color has no floats" { expect spans(each("a", "aaaaaaaa")).is_empty() }
+
+test "the two ends of a row make one float" { expect spans("...##....") == [(2, 2), (4, 7)] }
+
+test "a lone stitch floats to itself in the next repeat" {
+  expect spans("#...") == [(0, 3), (3, 1)]
+}
+
+test "a float passes behind any number of other colors" {
+  expect spans("abbcca") == [(0, 4), (2, 4), (4, 4)]
+}
+
+test "a float at the limit isn't too long" {
+  chart = charts.parse("..#...")
+  expect longer_than(chart, 5).is_empty()
+  expect longer_than(chart, 4) == [Float { row: 0, after: 2, length: 5 }]
+}
+
+test "where the repeat is cut makes no difference" (sample: Sample, shift: Size) {
+  chart = sample.chart()
+  cut = shift % chart.width
+  shifted = Chart { ..chart, rows: chart.rows.map(row => row[cut..] + row[..cut]) }
+  expect find(shifted).map(float => (float.row, float.length)).sorted()
+    == find(chart).map(float => (float.row, float.length)).sorted()
+}
