@@ -42,6 +42,19 @@ pub type Refusal = name_taken | not_stored | no_room(needed: Int, free: Int)
 
 pub fn Memory.new(size: MemorySize) -> Memory { Memory { size, entries: [] } }
 
+// Returns none unless the entries are laid out by the rules above.
+pub fn Memory.of(size: MemorySize, take entries: List<Entry>) -> Memory? {
+  is_inside =
+    entries.all(entry => directory_end(entries.size) <= entry.address and entry.end() <= size)
+  is_apart = every lower in 0..entries.size {
+    every upper in 0..lower {
+      entries[lower].end() <= entries[upper].address and entries[lower].name != entries[upper].name
+    }
+  }
+
+  if is_inside and is_apart { Memory { size, entries } } else { none }
+}
+
 spec fn block_bytes(entries: [Entry]) -> Int { entries.sum(entry => entry.block.size) }
 
 // This counts the holes too.

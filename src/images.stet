@@ -1,0 +1,74 @@
+// The memory as the bytes of an image file. FORMAT.md describes them.
+import crc
+import ./memories { Block, Entry, Memory, MemorySize, Name, directory_end, entry_size, name_size }
+
+const magic: u32 = 0x4b4e5431  // "KNT1"
+const checksum_at = 4
+const size_at = 8
+const count_at = 10
+
+pub table Damage | message: Str {
+  not_an_image   | "it isn't a pattern memory image"
+  wrong_size     | "the image is damaged: it isn't the size that its header gives"
+  wrong_checksum | "the image is damaged: its checksum is wrong"
+  bad_directory  | "the image is damaged: its directory is invalid"
+}
+
+fn checksum(image: [u8]) -> u32 { crc.crc32(0, image[size_at..]) }
+
+fn encode_entry(entry: Entry) -> List<u8> {
+  var bytes = copy entry.name.bytes
+  bytes.grow_to(name_size, 0)
+  bytes.put_be16(u16(entry.address))
+  bytes.put_be16(u16(entry.block.size))
+  bytes
+}
+
+// The entry is at this position in the image's directory, and its block is whole at its address.
+spec fn is_written(image: [u8], position: Size, entry: Entry) -> Bool {
+  image.slice(directory_end(position), directory_end(position) + entry_size) == encode_entry(entry)
+    and image.slice(entry.address, entry.end()) == entry.block
+}
+
+// Free space is written as zeros, so nothing is left of a pattern that was removed.
+pub fn encode(memory: Memory) -> List<u8> {
+  claim result.size == memory.size
+  claim every position, entry in memory.entries { is_written(result, position, entry) }
+
+  var image = List.filled(memory.size, u8(0))
+  for position, entry in memory.entries {
+    invariant image.size == memory.size
+    invariant every done in 0..position { is_written(image, done, memory.entries[done]) }
+
+    image[directory_end(position)..directory_end(position + 1)].copy_from(encode_entry(entry))
+    image[entry.address..entry.end()].copy_from(entry.block)
+  }
+
+  image.store_be32(0, magic)
+  image.store_be16(size_at, u16(memory.size))
+  image.store_be16(count_at, u16(memory.entries.size))
+  image.store_be32(checksum_at, checksum(image))
+  image
+}
+
+fn decode_entry(image: [u8], position: Size) -> Entry? {
+  bytes = try image.slice(directory_end(position), directory_end(position + 1))
+  name = try bytes[..name_size].cut(0).0.utf8()
+  address = Int(bytes.load_be16(name_size))
+  block = try image.slice(address, address + bytes.load_be16(name_size + 2))
+  Entry { name: try Name.of(name), address, block: try Block.of(block) }
+}
+
+pub fn decode(image: [u8]) -> Memory {
+  if image.be32(0) != magic { fail Damage.not_an_image }
+  size = MemorySize.of(image.size) else fail Damage.wrong_size
+  if image.load_be16(size_at) != size { fail Damage.wrong_size }
+  if image.load_be32(checksum_at) != checksum(image) { fail Damage.wrong_checksum }
+
+  var entries = List<Entry>()
+  for position in 0..Int(image.load_be16(count_at)) {
+    entries.push(decode_entry(image, position) else fail Damage.bad_directory)
+  }
+
+  Memory.of(size, entries) else fail Damage.bad_directory
+}
