@@ -1,18 +1,21 @@
 // The carriage holds one yarn at a time, so a row is knitted in one pass for each of its colors.
-import ./charts { Chart, Yarn }
+import ./charts { Chart, Width, Yarn }
 
 // The carriage knits `yarn` on the needles that are true, and slips past the others.
 pub data Pass { yarn: Yarn, needles: List<Bool> }
 
-pub spec fn selects(pass: Pass, needle: Int) -> Bool { pass.needles.get(needle) == true }
+spec fn selects(pass: Pass, needle: Int) -> Bool { pass.needles.get(needle) == true }
+
+spec fn knits_stitch(passes: [Pass], needle: Int, yarn: Yarn) -> Bool {
+  passes.count(pass => selects(pass, needle)) == 1 and every pass in passes {
+    if selects(pass, needle) { pass.yarn == yarn }
+  }
+}
 
 // Every stitch in the row is knitted by exactly one pass, in its charted color.
 pub spec fn knits(passes: [Pass], row: [Yarn]) -> Bool {
-  (every pass in passes { pass.needles.size == row.size }) and every needle in 0..row.size {
-    passes.count(pass => selects(pass, needle)) == 1 and every pass in passes {
-      if selects(pass, needle) { pass.yarn == row[needle] }
-    }
-  }
+  (every pass in passes { pass.needles.size == row.size })
+    and every needle, yarn in row { knits_stitch(passes, needle, yarn) }
 }
 
 spec fn lists_each_once(yarns: [Yarn], stitches: [Yarn]) -> Bool {
@@ -96,4 +99,38 @@ pub fn needs_change(passes: [Pass], at: Int) -> Bool {
   require 0 <= at < passes.size
 
   at == 0 or passes[at - 1].yarn != passes[at].yarn
+}
+
+fn knit_row(passes: [Pass], width: Width) -> List<Yarn>? {
+  require every pass in passes { pass.needles.size == width }
+  claim if result is some(row) { row.size == width and knits(passes, row) }
+  claim every row: List<Yarn> {
+    if row.size == width and knits(passes, row) { result == row }
+  }
+
+  var row = List<Yarn>()
+  for needle in 0..width {
+    invariant row.size == needle
+    invariant every done in 0..needle { knits_stitch(passes, done, row[done]) }
+
+    if passes.count(pass => pass.needles[needle]) != 1 { return none }
+    row.push(try passes.first_where(pass => pass.needles[needle])?.yarn)
+  }
+
+  row
+}
+
+// Runs the passes as the machine does, moving to a new row when every needle has been knitted.
+// Returns none if a needle would be knitted twice in a row, or the last row is left unfinished.
+pub fn knit(passes: [Pass], width: Width) -> List<List<Yarn>>? {
+  var rows = List<List<Yarn>>(), row_start = 0, stitches = 0
+  for at, pass in passes {
+    stitches += pass.needles.count(is_selected => is_selected)
+    if stitches < width { continue }
+    rows.push(try knit_row(passes[row_start..at + 1], width))
+    row_start = at + 1
+    stitches = 0
+  }
+
+  if row_start == passes.size { rows } else { none }
 }

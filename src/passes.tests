@@ -64,3 +64,16 @@ test "no order takes fewer yarn changes, for every mix of three yarns in five ro
     expect changes_planned(chart) == fewest_changes(chart)
   }
 }
+
+test "knitting the plan makes the chart" (sample: Sample) {
+  chart = sample.chart()
+  expect knit(plan(chart).flatten(), chart.width) == chart.rows
+}
+
+test "passes that drop a stitch or knit one twice make nothing" {
+  left = Pass { yarn: 'a', needles: [true, false] }
+  both = Pass { yarn: 'b', needles: [true, true] }
+  expect knit([both, left], 2) is none
+  expect knit([left, left], 2) is none
+  expect knit([left, both], 2) is none
+}
