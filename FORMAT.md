@@ -21,3 +21,16 @@ Numbers are unsigned and big-endian. Free space, including any hole between bloc
 | 2 | its block's size |
 
 Entries are in the order of their blocks, from the highest address down.
+
+## Pattern block
+| Bytes | Holds |
+|-|-|
+| 1 | the width in needles, from 1 to 200 |
+| 1 | the number of yarns |
+| 2 | the number of notes |
+| 2 | the number of passes |
+| varies | for each yarn, a size (an LEB128 varint), and then that many bytes of UTF-8: its symbol and any name |
+| 3 each | the notes: a pass (2 bytes), and the yarn to thread before it (1 byte), both counted from 0 |
+| ⌈width / 8⌉ each | the needle bits of each pass. The leftmost needle is the highest bit, and 1 knits |
+
+Notes are in the order of their passes, and the first is for pass 0. Passes run from the bottom row up. Nothing marks the end of a row, since it ends when every needle has been knitted.

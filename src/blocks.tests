@@ -1,0 +1,67 @@
+import codec
+import ./samples { Sample }
+
+fn peak() -> List<u8> {
+  encode(charts.parse(". = tan\n# = red\n...#.....#\n..###.....\n"))
+}
+
+test "a block has its counts, yarns, notes and needle bits" {
+  expect codec.hex(peak())
+    == [
+      "0a0200030004",
+      "042e74616e0423726564",
+      "000001000100000301",
+      "3800c7c0ef801040",
+    ].join("")
+}
+
+test "a block reads back as the same chart" (sample: Sample) {
+  expect decode(encode(sample.chart())) == sample.chart()
+}
+
+test "the key keeps its order and its names" {
+  text = "█ = {"écru".repeat(40)}\n🟥 = brick red\n\n🟥█\n"
+  expect decode(encode(charts.parse(text))).draw() == text
+}
+
+fn stripes(rows: Int, yarns: Int) -> Chart {
+  symbols = List.filled_by(yarns, at => Char.of(u32(0x100 + at)) else panic("these are letters"))
+  Chart { width: 1, rows: List.filled_by(rows, at => List.filled(1, symbols[at % yarns])) }
+}
+
+test "the counts hold their largest values, and refuse more" {
+  expect decode(encode(stripes(65_535, 255))) == stripes(65_535, 255)
+  expect encode(stripes(256, 256)) fails :too_many_yarns(256)
+  expect encode(stripes(65_536, 1)) fails :too_many_passes(65_536)
+}
+
+test "a block of the wrong size is malformed" {
+  expect decode(peak()[..each(0..peak().size)]) fails Malformed {}
+  expect decode(peak() + [0]) fails Malformed {}
+}
+
+fn peak_with(at: Int, byte: u8) -> Chart {
+  var block = peak()
+  block[at] = byte
+  decode(block)
+}
+
+test "a block that the machine couldn't knit is malformed" {
+  expect peak_with(0, 0) fails Malformed {}      // It has no needles.
+  expect peak_with(7, '#') fails Malformed {}    // Two yarns have one symbol.
+  expect peak_with(8, 0x1b) fails Malformed {}   // A name would control the terminal.
+  expect peak_with(17, 1) fails Malformed {}     // The first pass has no yarn.
+  expect peak_with(18, 2) fails Malformed {}     // A note names a yarn that isn't listed.
+  expect peak_with(23, 4) fails Malformed {}     // A note comes after the last pass.
+  expect peak_with(25, 0x30) fails Malformed {}  // A stitch is dropped.
+  expect peak_with(25, 0x3c) fails Malformed {}  // A stitch is knitted twice.
+}
+
+test "with any byte changed, a block is malformed or is a chart that can be stored" {
+  for at in 0..peak().size {
+    for byte in 0..256 {
+      chart = peak_with(at, u8(byte)) catch _ { continue }
+      expect decode(encode(chart)) == chart
+    }
+  }
+}
