@@ -8,7 +8,7 @@ const size_at = 8
 const count_at = 10
 
 pub table Damage | message: Str {
-  not_an_image   | "it isn't a pattern memory image"
+  not_an_image   | "that file isn't a pattern memory image"
   wrong_size     | "the image is damaged: it isn't the size that its header gives"
   wrong_checksum | "the image is damaged: its checksum is wrong"
   bad_directory  | "the image is damaged: its directory is invalid"

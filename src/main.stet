@@ -1,18 +1,34 @@
-// The command line. Only this module reads and writes files.
+// The command line: its commands, messages and exit codes.
 import cli
 import io
 import system
+import ./blocks
 import ./charts { Chart }
 import ./floats
+import ./image_files
+import ./images
+import ./memories { MemorySize, Name, Refusal }
 import ./reports
 
 const usual_max_float = 5
+const usual_memory_size = 2048
+
+claim never uses files except [files.read, image_files.create, image_files.change]
 
 // Packs colorwork charts into a knitting machine's memory image.
+// FILE is a chart, or an image if it's followed by a pattern's NAME.
 type Command =
-  | draw(file: cli.File, DrawOptions)     // draw a chart
-  | passes(file: cli.File)                // list its passes and yarn changes
-  | floats(file: cli.File, FloatOptions)  // list its long floats, and exit with 1 if there are any
+  | new(image: cli.File, NewOptions)  // make an empty image
+  | add(image: cli.File, name: Name, chart: cli.File, FloatOptions)  // store a chart
+  | remove(image: cli.File, name: Name)  // erase a pattern
+  | list(image: cli.File)  // show the directory and free space
+  | draw(file: cli.File, name: Name?, DrawOptions)  // draw a pattern
+  | passes(file: cli.File, name: Name?)  // list passes and yarn changes
+  | floats(file: cli.File, name: Name?, FloatOptions)  // check for long floats
+
+data NewOptions {
+  size: MemorySize = usual_memory_size,  // the machine has N bytes of memory
+}
 
 data DrawOptions {
   across: Repeats = 1,  // repeat the pattern N times from side to side
@@ -27,14 +43,54 @@ type Repeats = Int where 1 <= it <= charts.needle_count
 Command is cli.Cli
 
 // The ways that a run can fail. Each holds the message for the user.
-type Failure = unusable_file(Text)
+type Failure = refused(Text) | unusable_file(Text)
+
+fn refused(name: Name, refusal: Refusal) -> Failure {
+  :refused(match refusal {
+    :name_taken => "there's already a pattern named {name}"
+    :not_stored => "there's no pattern named {name}"
+    :no_room(needed, free) =>
+      "{name} won't fit: it needs {needed.with_noun("byte")}, with {free.with_commas()} free in all"
+  })
+}
 
 fn read_chart(file: cli.File) -> Chart {
   text = io.read_text(file.path())
   charts.parse(text) catch e { fail Failure.unusable_file("{file.text()}: {e}") }
 }
 
+fn read_pattern(file: cli.File, stored_as: Name?) -> Chart {
+  name = stored_as else return read_chart(file)
+  memory = image_files.load(file.path())
+  block = memory.block_of(name) catch refusal { fail refused(name, refusal) }
+  blocks.decode(block)
+}
+
 fn print(text: Str) { io.with_stdout(write => write(text)) }
+
+fn add_pattern(image: Path, name: Name, chart: Chart, max_float: Size) {
+  block = blocks.encode(chart) catch e { fail Failure.refused("{name} won't fit: {e}") }
+  reads_back = (blocks.decode(block) == chart) catch _ { false }
+  if not reads_back {
+    panic("the packed pattern doesn't match its chart, so it wasn't stored")
+  }
+
+  image_files.change(image, (edit memory) => {
+    memory.add(name, block) catch refusal { fail refused(name, refusal) }
+  })
+
+  if not floats.longer_than(chart, max_float).is_empty() {
+    io.print_error(
+      "knit: warning: {name} is stored, but has {reports.float_summary(chart, max_float)}"
+    )
+  }
+}
+
+fn remove_pattern(image: Path, name: Name) {
+  image_files.change(image, (edit memory) => {
+    memory.remove(name) catch refusal { fail refused(name, refusal) }
+  })
+}
 
 fn check_floats(chart: Chart, limit: Size) -> u8 {
   claim if succeeds { (result == 0) == floats.longer_than(chart, limit).is_empty() }
@@ -45,9 +101,14 @@ fn check_floats(chart: Chart, limit: Size) -> u8 {
 
 fn run(command: Command) -> u8 {
   match command {
-    :draw(file, options) => print(read_chart(file).draw(options.across))
-    :passes(file) => print(reports.pass_table(read_chart(file)))
-    :floats(file, options) => return check_floats(read_chart(file), options.max_float)
+    :new(image, options) => image_files.create(image.path(), options.size)
+    :add(image, name, chart, options) =>
+      add_pattern(image.path(), name, read_chart(chart), options.max_float)
+    :remove(image, name) => remove_pattern(image.path(), name)
+    :list(image) => print(reports.directory_table(image_files.load(image.path())))
+    :draw(file, name, options) => print(read_pattern(file, name).draw(options.across))
+    :passes(file, name) => print(reports.pass_table(read_pattern(file, name)))
+    :floats(file, name, options) => return check_floats(read_pattern(file, name), options.max_float)
   }
 
   0
@@ -61,7 +122,11 @@ fn main() -> u8 {
   command = cli.read<Command>("knit") catch e { return cli.report(e) }
   run(command) catch failure {
     match failure {
+      Failure(:refused(message)) => report(1, message)
       Failure(:unusable_file(message)) => report(2, message)
+      images.Damage(damage) => report(2, damage.message)
+      blocks.Malformed(_) =>
+        report(2, "the image is damaged: it has a pattern that can't be knitted")
       io.Error(e) => report(2, e.unquoted())
     }
   }

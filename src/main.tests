@@ -1,5 +1,5 @@
 // These tests run the real main on a simulated machine.
-import server/scenarios { CommandResult, run_command, write_file }
+import server/scenarios { CommandResult, read_file_bytes, run_command, write_file }
 
 const peak = ". = cream\n# = red\n\n...#....\n..###...\n"
 const checks = "ab\nba\n"
@@ -65,5 +65,130 @@ test "floats lists the long ones, and exits with 1 if there are any" with scenar
 
     write_file("stripes.txt", "aaaaaaaa\nbbbbbbbb\n")
     expect run_command("floats stripes.txt") == printed("no floats\n")
+  })
+}
+
+// Makes the image m, and stores peak, which takes 51 bytes. checks would take 43.
+fn with_image(size: Int, scene: fn()) {
+  with_tool(() => {
+    expect run_command("new m --size {size}") == printed("")
+    expect run_command("add m peak peak.txt --max-float 7") == printed("")
+    scene()
+  })
+}
+
+fn expect_unchanged(arguments: Str, result: CommandResult) {
+  before = read_file_bytes("m")
+  expect run_command(arguments) == result
+  expect read_file_bytes("m") == before
+}
+
+test "a stored pattern is shown just as its chart is" with scenarios {
+  with_image(200, () => {
+    for command in ["draw", "passes", "floats"] {
+      expect run_command("{command} m peak") == run_command("{command} peak.txt")
+    }
+  })
+}
+
+test "add warns of long floats, and stores the pattern" with scenarios {
+  with_image(200, () => {
+    warning = "warning: again is stored, but has 1 float longer than 5 stitches (the longest is 7)"
+    expect run_command("add m again peak.txt") == CommandResult { stderr: "knit: {warning}\n" }
+    expect run_command("draw m again") == printed(peak)
+  })
+}
+
+test "removing a pattern leaves nothing of it" with scenarios {
+  with_image(200, () => {
+    expect run_command("remove m peak") == printed("")
+    expect run_command("draw m peak") == failed(1, "there's no pattern named peak")
+    expect run_command("new fresh --size 200") == printed("")
+    expect read_file_bytes("m") == read_file_bytes("fresh")
+  })
+}
+
+test "a refusal leaves the image unchanged" with scenarios {
+  with_image(105, () => {
+    expect_unchanged(
+      "add m checks checks.txt",
+      failed(1, "checks won't fit: it needs 43 bytes, with 42 free in all"),
+    )
+    expect_unchanged("add m peak checks.txt", failed(1, "there's already a pattern named peak"))
+    expect_unchanged("remove m Peak", failed(1, "there's no pattern named Peak"))
+    expect_unchanged("new m", failed(2, "m: it already exists"))
+  })
+}
+
+test "free space is gathered for a pattern that fits, and not for one that's refused"
+    with scenarios {
+  with_image(108, () => {
+    expect run_command("add m checks checks.txt") == printed("")
+    expect run_command("remove m peak") == printed("")
+
+    // peak would just fill its hole again, and each plain row takes one more byte.
+    write_file("tall.txt", peak + "########\n".repeat(3))
+    expect_unchanged(
+      "add m tall tall.txt",
+      failed(1, "tall won't fit: it needs 54 bytes, with 53 free in all"),
+    )
+
+    tall = peak + "########\n".repeat(2)
+    write_file("tall.txt", tall)
+    expect run_command("add m tall tall.txt --max-float 7") == printed("")
+    expect run_command("draw m tall") == printed(tall)
+    expect run_command("draw m checks") == printed(checks)
+  })
+}
+
+test "a missing or damaged image is neither drawn nor saved over" with scenarios {
+  command = each("draw m peak", "add m checks checks.txt", "remove m peak")
+  with_tool(() => {
+    expect_unchanged(command, failed(2, "m: no such file or folder"))
+
+    write_file("m", peak)
+    expect_unchanged(command, failed(2, "that file isn't a pattern memory image"))
+
+    var memory = memories.Memory(200)
+    memory.add("peak", [1, 2, 3])
+    var image = images.encode(memory)
+    write_file("m", image)
+    expect_unchanged(
+      command,
+      failed(2, "the image is damaged: it has a pattern that can't be knitted"),
+    )
+
+    image[199] = 4
+    write_file("m", image)
+    expect_unchanged(command, failed(2, "the image is damaged: its checksum is wrong"))
+  })
+}
+
+test "names and sizes are checked on the command line" with scenarios {
+  with_image(200, () => {
+    for name in ["''", "'a b'", "é", "seventeen_letters"] {
+      result = run_command("add m {name} checks.txt")
+      expect result.exit_code == 2 and result.stderr.contains("has to be 1 to 16 of")
+    }
+
+    for size in [11, 65_536] { expect run_command("new other --size {size}").exit_code == 2 }
+  })
+}
+
+test "list shows the directory, the holes and the free space" with scenarios {
+  with_image(128, () => {
+    expect run_command("add m checks checks.txt") == printed("")
+    expect run_command("remove m peak") == printed("")
+    expect run_command("list m") == printed("""
+      name    width  rows  yarns  passes  bytes  address
+      checks      2     2      2       4     43       74
+      [DDDDDDDDDDDDDDDD.....................############...............]
+      1 pattern, 73 of 128 bytes free
+
+      """)
+
+    expect run_command("new empty") == printed("")
+    expect run_command("list empty")
+      == printed("[D{".".repeat(63)}]\n0 patterns, 2,036 of 2,048 bytes free\n")
   })
 }

@@ -1,7 +1,9 @@
 // What the commands print. Rows count up from the bottom and needles from the left, both from 1.
 import unicode
+import ./blocks
 import ./charts { Chart, Yarn }
 import ./floats { Float }
+import ./memories { Entry, Memory }
 import ./passes
 
 fn yarn_label(chart: Chart, yarn: Yarn) -> Text {
@@ -58,4 +60,39 @@ pub fn float_table(chart: Chart, limit: Size) -> Text {
   if lines.is_empty() { return summary }
   lines.insert(0, ["row", "yarn", "length", "behind needles"])
   unicode.format_table(lines, [:right, :left, :right]) + summary
+}
+
+const map_width = 64
+
+// Each character stands for an equal share of memory, and shows as free only if all of it is.
+fn memory_map(memory: Memory) -> Text {
+  var map = ""
+  for cell in 0..map_width {
+    start = cell * memory.size / map_width
+    end = ((cell + 1) * memory.size).ceil_div(map_width)
+    is_directory = start < memories.directory_end(memory.entries.size)
+    is_pattern = memory.entries.any(entry => entry.address < end and start < entry.end())
+    map.push(if is_directory { 'D' } else if is_pattern { '#' } else { '.' })
+  }
+
+  "[{map}]"
+}
+
+fn entry_line(entry: Entry) -> List<Text> {
+  chart = blocks.decode(entry.block)
+  sequence = passes.plan(chart).flatten()
+  yarns = passes.yarns_in(sequence.map(pass => pass.yarn))
+  bytes = memories.entry_size + entry.block.size
+  numbers = [chart.width, chart.rows.size, yarns.size, sequence.size, bytes, entry.address]
+  [entry.name] + numbers.map(number => number.with_commas())
+}
+
+pub fn directory_table(memory: Memory) -> Text {
+  patterns = memory.entries.size.with_noun("pattern")
+  space = "{memory.free().with_commas()} of {memory.size.with_commas()} bytes free"
+  summary = "{memory_map(memory)}\n{patterns}, {space}\n"
+  var lines = memory.entries.map(entry_line)
+  if lines.is_empty() { return summary }
+  lines.insert(0, ["name", "width", "rows", "yarns", "passes", "bytes", "address"])
+  unicode.format_table(lines, [:left, :right, :right, :right, :right, :right, :right]) + summary
 }
