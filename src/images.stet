@@ -72,3 +72,9 @@ pub fn decode(image: [u8]) -> Memory {
 
   Memory.of(size, entries) else fail Damage.bad_directory
 }
+
+// The first bytes alone don't settle this, since they could also begin a row of a chart.
+pub fn is_image(contents: [u8]) -> Bool {
+  _ = decode(contents) catch _ { return false }
+  true
+}

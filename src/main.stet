@@ -55,7 +55,12 @@ fn refused(name: Name, refusal: Refusal) -> Failure {
 }
 
 fn read_chart(file: cli.File) -> Chart {
-  text = io.read_text(file.path())
+  contents = io.read(file.path())
+  if images.is_image(contents) {
+    fail Failure.unusable_file("{file.text()}: it's an image, and not a chart (see --help)")
+  }
+
+  text = contents.utf8() else fail io.error(file.path(), :not_utf8)
   charts.parse(text) catch e { fail Failure.unusable_file("{file.text()}: {e}") }
 }
 

@@ -192,3 +192,15 @@ test "list shows the directory, the holes and the free space" with scenarios {
       == printed("[D{".".repeat(63)}]\n0 patterns, 2,036 of 2,048 bytes free\n")
   })
 }
+
+test "an image that's given in place of a chart is recognized" with scenarios {
+  with_image(200, () => {
+    expect run_command("draw m") == failed(2, "m: it's an image, and not a chart (see --help)")
+
+    write_file("lookalike.txt", "KNT1\n")
+    expect run_command("draw lookalike.txt") == printed("KNT1\n")
+
+    write_file("photo.jpg", [0xff, 0xd8])
+    expect run_command("draw photo.jpg") == failed(2, "photo.jpg: it isn't UTF-8 text")
+  })
+}
