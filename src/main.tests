@@ -1,5 +1,7 @@
 // These tests run the real main on a simulated machine.
-import server/scenarios { CommandResult, read_file_bytes, run_command, write_file }
+import server/scenarios {
+  CommandResult, check_all_or_nothing, check_concurrent, read_file_bytes, run_command, write_file,
+}
 
 const peak = ". = cream\n# = red\n\n...#....\n..###...\n"
 const checks = "ab\nba\n"
@@ -203,4 +205,28 @@ test "an image that's given in place of a chart is recognized" with scenarios {
     write_file("photo.jpg", [0xff, 0xd8])
     expect run_command("draw photo.jpg") == failed(2, "photo.jpg: it isn't UTF-8 text")
   })
+}
+
+// This leaves room for just one more pattern. If that's tall.txt, checks has to move.
+fn with_hole(scene: fn()) {
+  with_image(108, () => {
+    write_file("tall.txt", peak + "########\n".repeat(2))
+    expect run_command("add m checks checks.txt") == printed("")
+    expect run_command("remove m peak") == printed("")
+    scene()
+  })
+}
+
+const changes: List<Text> = ["add m tall tall.txt", "add m more checks.txt", "remove m checks"]
+
+test "two commands at once act as if one ran after the other" with scenarios {
+  commands = changes + ["list m", "new other"]
+  first = each(commands)
+  second = each(commands)
+  with_hole(() => check_concurrent(first, second))
+}
+
+test "after a kill, a power loss or a disk failure, the image is old or new" with scenarios {
+  command = each(changes + ["new other"])
+  with_hole(() => check_all_or_nothing(command))
 }
