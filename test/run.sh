@@ -27,3 +27,41 @@ expect_text err 'no such file or folder'
 
 expect_exit 0 "$PROGRAM" --help
 expect_text out usage
+
+# Writes a chart that repeats one row.
+chart_of() { awk -v row="$1" -v count="$2" 'BEGIN { while (count-- > 0) print row }'; }
+
+# Checks that the largest image holds the row $1 just $2 times, and leaves that chart in big.img.
+fill_largest_image() {
+  chart_of "$1" "$2" > fits.txt
+  chart_of "$1" $(($2 + 1)) > over.txt
+  rm -f big.img
+  expect_exit 0 "$PROGRAM" new big.img --size 65535
+  cp big.img empty.img
+
+  expect_exit 1 "$PROGRAM" add big.img big over.txt
+  expect_text err "won't fit"
+  cmp big.img empty.img
+
+  expect_exit 0 "$PROGRAM" add big.img big fits.txt
+  expect_exit 0 "$PROGRAM" draw big.img big
+  cmp fits.txt out
+  expect_exit 0 "$PROGRAM" floats big.img big
+}
+
+fill_largest_image a 65492
+expect_exit 0 "$PROGRAM" list big.img
+expect_text out '1 pattern, 0 of 65,535 bytes free'
+
+fill_largest_image "$(chart_of ab 100 | tr -d '\n')" 1235
+expect_exit 0 "$PROGRAM" passes big.img big
+expect_text out '1,235 rows, 2,470 passes, 1,235 yarn changes'
+
+# Additions that run side by side are all kept.
+expect_exit 0 "$PROGRAM" new shared.img
+for number in 1 2 3 4 5 6 7 8; do
+  "$PROGRAM" add shared.img "peak$number" peak.txt --max-float 7 &
+done
+wait
+expect_exit 0 "$PROGRAM" list shared.img
+expect_text out '8 patterns'
