@@ -12,3 +12,13 @@
 4. Adding or removing a pattern never harms another: no two share a byte, and none shares one with the directory.
 5. A stored pattern is drawn just as it was charted.
 6. A crash or a second run never leaves half an image, and a damaged image is never drawn or saved over.
+
+## Other rules
+- A space isn't a stitch, and is refused anywhere in a row. So is a symbol made of several code points, such as a flag. Empty lines are ignored.
+- A chart that has a key has to name every symbol that it uses, which catches typing mistakes. Yarns that it names but doesn't use are dropped.
+- A pattern's name is 1 to 16 of A-Z, a-z, 0-9, `-`, `_` and `.`, and case matters.
+- Nothing is replaced: `add` refuses a name that's taken, and `new` a file that exists.
+- A stored pattern has at most 255 yarns, since the image counts them in a byte. Their names take memory too.
+- A pattern's bytes, in `list` and in a refusal, include its 20-byte directory entry.
+- A new pattern goes in the highest gap that it fits. Free space is gathered only if there's none, or the directory can't grow.
+- The machine can change yarn at either side, so the carriage's direction isn't recorded. Threading the first yarn isn't counted as a change.

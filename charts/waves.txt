@@ -1,0 +1,9 @@
+. = sky
+o = foam
+~ = navy
+
+..o.....o...
+.o~o...o~o..
+o~~~o.o~~~o.
+~~~~~o~~~~~o
+~~~~~~~~~~~~
