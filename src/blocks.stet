@@ -35,7 +35,6 @@ fn pack(needles: [Bool]) -> List<u8> {
 
   var bits = List.filled(needles.size.ceil_div(8), u8(0))
   for at, is_on in needles {
-    invariant bits.size == needles.size.ceil_div(8)
     invariant every needle in 0..needles.size {
       is_selected(bits, needle) == (needle < at and needles[needle])
     }

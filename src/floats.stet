@@ -48,10 +48,6 @@ pub fn find(chart: Chart) -> List<Float> {
 
   var floats = List<Float>()
   for row, stitches in chart.rows {
-    invariant every float: Float {
-      floats.has(float) == (is_float(chart, float) and float.row < row)
-    }
-
     for after in 0..chart.width {
       invariant every float: Float {
         floats.has(float) == (is_float(chart, float) and (float.row, float.after) < (row, after))

@@ -37,7 +37,6 @@ pub fn encode(memory: Memory) -> List<u8> {
 
   var image = List.filled(memory.size, u8(0))
   for position, entry in memory.entries {
-    invariant image.size == memory.size
     invariant every done in 0..position { is_written(image, done, memory.entries[done]) }
 
     image[directory_end(position)..directory_end(position + 1)].copy_from(encode_entry(entry))

@@ -29,11 +29,7 @@ pub fn yarns_in(stitches: [Yarn]) -> List<Yarn> {
   claim lists_each_once(result, stitches)
 
   var yarns = List<Yarn>()
-  for at, stitch in stitches {
-    invariant lists_each_once(yarns, stitches[..at])
-
-    yarns.push_unique(stitch)
-  }
+  for stitch in stitches { yarns.push_unique(stitch) }
 
   yarns
 }
@@ -83,9 +79,6 @@ pub fn plan(chart: Chart) -> List<List<Pass>> {
   var planned = List<List<Pass>>()
   var threaded: Yarn? = none
   for at, row in chart.rows {
-    invariant planned.size == at
-    invariant every done in 0..at { knits(planned[done], chart.rows[done]) }
-
     order = yarn_order(row, threaded, endings[at])
     planned.push(split_row(row, order))
     threaded = order.last()
@@ -111,7 +104,6 @@ fn knit_row(passes: [Pass], width: Width) -> List<Yarn>? {
   var row = List<Yarn>()
   for needle in 0..width {
     invariant row.size == needle
-    invariant every done in 0..needle { knits_stitch(passes, done, row[done]) }
 
     if passes.count(pass => pass.needles[needle]) != 1 { return none }
     row.push(try passes.first_where(pass => pass.needles[needle])?.yarn)
