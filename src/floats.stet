@@ -83,4 +83,11 @@ pub proof fn nothing_snags(chart: Chart, limit: Size, row: Size, needle: Size) {
 }
 
 // Says whether the strand is next knitted in the following repeat.
-pub fn Float.crosses_join(self, width: charts.Width) -> Bool { @after + @length + 1 >= width }
+pub fn Float.crosses_join(self, width: charts.Width) -> Bool {
+  // The stitches at its two ends are in different repeats.
+  claim if 0 <= @after < width and @length >= 0 {
+    result == (@after / width != (@after + @length + 1) / width)
+  }
+
+  @after + @length + 1 >= width
+}

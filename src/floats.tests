@@ -29,3 +29,13 @@ test "where the repeat is cut makes no difference" (sample: Sample, shift: Size)
   expect find(shifted).map(float => (float.row, float.length)).sorted()
     == find(chart).map(float => (float.row, float.length)).sorted()
 }
+
+fn crossings(line: Str) -> List<Bool> {
+  chart = charts.parse(line)
+  find(chart).map(float => float.crosses_join(chart.width))
+}
+
+test "a float crosses the join if it ends on the first needle, and not if it ends on the last" {
+  expect crossings("#..") == [true, true]
+  expect crossings("#.#") == [false, true]
+}

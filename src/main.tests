@@ -70,6 +70,20 @@ test "floats lists the long ones, and exits with 1 if there are any" with scenar
   })
 }
 
+test "a float that ends just past the join is marked as crossing it" with scenarios {
+  with_tool(() => {
+    write_file("edge.txt", "#..#\n#...\n")
+    expect run_command("floats edge.txt --max-float 1").stdout == """
+      row  yarn  length  behind needles
+        1  #          3  2-4, across the join
+        2  #          2  2-3
+        2  .          2  4-1, across the join
+      3 floats longer than 1 stitch (the longest is 3)
+
+      """
+  })
+}
+
 // Makes the image m, and stores peak, which takes 51 bytes. checks would take 43.
 fn with_image(size: Int, scene: fn()) {
   with_tool(() => {
