@@ -6,6 +6,11 @@ import ./memories { Memory, MemorySize }
 
 // One malformed block makes the whole image suspect, whichever pattern was asked for.
 fn checked_decode(image: [u8]) -> Memory {
+  claim if succeeds {
+    result == images.decode(image)
+      and every entry in result.entries { blocks.decode(entry.block) succeeds }
+  }
+
   memory = images.decode(image)
   for entry in memory.entries { _ = blocks.decode(entry.block) }
   memory

@@ -157,8 +157,17 @@ test "free space is gathered for a pattern that fits, and not for one that's ref
   })
 }
 
+const image_commands: List<Text> = [
+  "list m",
+  "draw m peak",
+  "passes m peak",
+  "floats m peak",
+  "add m checks checks.txt",
+  "remove m peak",
+]
+
 test "a missing or damaged image is neither drawn nor saved over" with scenarios {
-  command = each("draw m peak", "add m checks checks.txt", "remove m peak")
+  command = each(image_commands)
   with_tool(() => {
     expect_unchanged(command, failed(2, "m: no such file or folder"))
 
@@ -177,6 +186,24 @@ test "a missing or damaged image is neither drawn nor saved over" with scenarios
     image[199] = 4
     write_file("m", image)
     expect_unchanged(command, failed(2, "the image is damaged: its checksum is wrong"))
+  })
+}
+
+test "one malformed pattern spoils the image, wherever it is among good ones" with scenarios {
+  malformed = each("first", "middle", "last")
+  var memory = memories.Memory(400)
+  for name in ["first", "peak", "middle", "last"] {
+    memory.add(name, if name == malformed { [1, 2, 3] } else { blocks.encode(charts.parse(peak)) })
+  }
+
+  with_tool(() => {
+    write_file("m", images.encode(memory))
+    for command in image_commands {
+      expect_unchanged(
+        command,
+        failed(2, "the image is damaged: it has a pattern that can't be knitted"),
+      )
+    }
   })
 }
 
