@@ -1,5 +1,5 @@
 import codec
-import ./samples { Sample }
+import ./samples { Sample, WideSample }
 
 fn peak() -> List<u8> {
   encode(charts.parse(". = tan\n# = red\n...#.....#\n..###.....\n"))
@@ -17,6 +17,11 @@ test "a block has its counts, yarns, notes and needle bits" {
 
 test "a block reads back as the same chart" (sample: Sample) {
   expect decode(encode(sample.chart())) == sample.chart()
+}
+
+test "a wide chart with many yarns is drawn the same after it's stored" (sample: WideSample) {
+  chart = sample.chart()
+  expect decode(encode(chart)).draw() == chart.draw()
 }
 
 test "the key keeps its order and its names" {

@@ -1,4 +1,4 @@
-import ./samples { Sample }
+import ./samples { Sample, WideSample }
 
 fn refusal(text: Str) -> Text {
   _ = parse(text) catch e { return "{e}" }
@@ -45,6 +45,13 @@ test "a key names every yarn once" {
 test "a drawing reads back as the same chart" (sample: Sample) {
   chart = sample.chart()
   expect parse(chart.draw()) == chart
+}
+
+test "a wide drawing reads back, with its key in order" (sample: WideSample) {
+  chart = sample.chart()
+  read_back = parse(chart.draw())
+  expect read_back == chart
+  expect read_back.key.keys() == chart.key.keys()
 }
 
 test "any text is refused or can be drawn again" (text: Text) {

@@ -1,4 +1,4 @@
-import ./samples { Sample }
+import ./samples { Sample, WideSample }
 
 fn spans(line: Str) -> List<(Int, Int)> {
   find(charts.parse(line)).map(float => (float.after, float.length))
@@ -28,6 +28,21 @@ test "where the repeat is cut makes no difference" (sample: Sample, shift: Size)
   shifted = Chart { ..chart, rows: chart.rows.map(row => row[cut..] + row[..cut]) }
   expect find(shifted).map(float => (float.row, float.length)).sorted()
     == find(chart).map(float => (float.row, float.length)).sorted()
+}
+
+test "a wide chart's floats are those seen in two repeats side by side" (sample: WideSample) {
+  chart = sample.chart()
+  var seen = List<(Float, Bool)>()
+  for row, stitches in chart.rows {
+    fabric = stitches + stitches
+    for after, yarn in stitches {
+      length = fabric[after + 1..].find(yarn) else panic("the second repeat has every yarn")
+      is_last_in_repeat = not stitches[after + 1..].has(yarn)
+      if length > 0 { seen.push((Float { row, after, length }, is_last_in_repeat)) }
+    }
+  }
+
+  expect find(chart).map(float => (float, float.crosses_join(chart.width))) == seen
 }
 
 fn crossings(line: Str) -> List<Bool> {
