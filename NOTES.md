@@ -22,3 +22,5 @@
 - A pattern's bytes, in `list` and in a refusal, include its 20-byte directory entry.
 - A new pattern goes in the highest gap that it fits. Free space is gathered only if there's none, or the directory can't grow.
 - The machine can change yarn at either side, so the carriage's direction isn't recorded. Threading the first yarn isn't counted as a change.
+- `passes` and `list` show the passes that are stored. In an image from elsewhere, a row's passes may be in any order, share a yarn or be empty. An empty pass belongs to the row that's not yet finished, so a pattern that ends with one is damaged.
+- A stored note for the yarn that's already threaded is accepted, and isn't shown or counted as a change. `list` counts the yarns that are threaded for some pass.

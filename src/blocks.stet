@@ -3,7 +3,7 @@
 import cursor { Cursor }
 import ./charts { Chart, Width, Yarn }
 import ./memories { Block }
-import ./passes { Pass }
+import ./passes { Pass, Pattern }
 
 const max_yarns = 255
 const max_passes = 65_535
@@ -75,7 +75,7 @@ pub fn encode(chart: Chart) -> Block {
   pass_count = chart.rows.sum(row => passes.yarns_in(row).size)
   if pass_count > max_passes { fail TooComplex.too_many_passes(pass_count) }
 
-  sequence = passes.plan(chart).flatten()
+  sequence = passes.plan(chart).passes.flatten()
   notes = notes_for(sequence, yarns)
   var block: List<u8> = [u8(chart.width), u8(yarns.size)]
   block.put_be16(u16(notes.size))
@@ -126,7 +126,7 @@ fn follow_notes(notes: [Note], yarns: [Yarn], pass_count: u16) -> List<Yarn> {
   threaded
 }
 
-fn read_chart(edit input: Cursor) -> Chart {
+fn read_pattern(edit input: Cursor) -> Pattern {
   width = Width.of(input.u8()) else fail Malformed {}
   yarn_count = input.u8()
   note_count = input.be16()
@@ -137,15 +137,13 @@ fn read_chart(edit input: Cursor) -> Chart {
     Pass { yarn, needles: unpack(input.bytes(width.ceil_div(8)), width) }
   })
 
-  rows = passes.knit(sequence, width) else fail Malformed {}
-
-  // allow(slow-guard): it looks at each row's size once, which is far less than knitting them.
-  Chart { width, rows, key }
+  passes.knit(sequence, width, key) else fail Malformed {}
 }
 
-pub fn decode(block: [u8]) -> Chart {
+// The passes are the stored ones, which needn't be those that `encode` would plan.
+pub fn decode(block: [u8]) -> Pattern {
   var input = cursor.new(block)
-  chart = read_chart(edit input) catch cursor.Error(_) { fail Malformed {} }
+  pattern = read_pattern(edit input) catch cursor.Error(_) { fail Malformed {} }
   if not input.is_at_end() { fail Malformed {} }
-  chart
+  pattern
 }

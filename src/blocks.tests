@@ -16,17 +16,17 @@ test "a block has its counts, yarns, notes and needle bits" {
 }
 
 test "a block reads back as the same chart" (sample: Sample) {
-  expect decode(encode(sample.chart())) == sample.chart()
+  expect decode(encode(sample.chart())).chart == sample.chart()
 }
 
 test "a wide chart with many yarns is drawn the same after it's stored" (sample: WideSample) {
   chart = sample.chart()
-  expect decode(encode(chart)).draw() == chart.draw()
+  expect decode(encode(chart)).chart.draw() == chart.draw()
 }
 
 test "the key keeps its order and its names" {
   text = "█ = {"écru".repeat(40)}\n🟥 = brick red\n\n🟥█\n"
-  expect decode(encode(charts.parse(text))).draw() == text
+  expect decode(encode(charts.parse(text))).chart.draw() == text
 }
 
 fn stripes(rows: Int, yarns: Int) -> Chart {
@@ -35,7 +35,7 @@ fn stripes(rows: Int, yarns: Int) -> Chart {
 }
 
 test "the counts hold their largest values, and refuse more" {
-  expect decode(encode(stripes(65_535, 255))) == stripes(65_535, 255)
+  expect decode(encode(stripes(65_535, 255))).chart == stripes(65_535, 255)
   expect encode(stripes(256, 256)) fails :too_many_yarns(256)
   expect encode(stripes(65_536, 1)) fails :too_many_passes(65_536)
 }
@@ -48,7 +48,7 @@ test "a block of the wrong size is malformed" {
 fn peak_with(at: Int, byte: u8) -> Chart {
   var block = peak()
   block[at] = byte
-  decode(block)
+  decode(block).chart
 }
 
 test "a block that the machine couldn't knit is malformed" {
@@ -66,7 +66,7 @@ test "with any byte changed, a block is malformed or is a chart that can be stor
   for at in 0..peak().size {
     for byte in 0..256 {
       chart = peak_with(at, u8(byte)) catch _ { continue }
-      expect decode(encode(chart)) == chart
+      expect decode(encode(chart)).chart == chart
     }
   }
 }

@@ -8,6 +8,7 @@ import ./floats
 import ./image_files
 import ./images
 import ./memories { MemorySize, Name, Refusal }
+import ./passes { Pattern }
 import ./reports
 
 const usual_max_float = 5
@@ -64,18 +65,25 @@ fn read_chart(file: cli.File) -> Chart {
   charts.parse(text) catch e { fail Failure.unusable_file("{file.text()}: {e}") }
 }
 
-fn read_pattern(file: cli.File, stored_as: Name?) -> Chart {
-  name = stored_as else return read_chart(file)
-  memory = image_files.load(file.path())
+fn read_stored(image: cli.File, name: Name) -> Pattern {
+  memory = image_files.load(image.path())
   block = memory.block_of(name) catch refusal { fail refused(name, refusal) }
   blocks.decode(block)
+}
+
+fn chart_in(file: cli.File, stored_as: Name?) -> Chart {
+  if stored_as is some(name) { read_stored(file, name).chart } else { read_chart(file) }
+}
+
+fn pattern_in(file: cli.File, stored_as: Name?) -> Pattern {
+  if stored_as is some(name) { read_stored(file, name) } else { passes.plan(read_chart(file)) }
 }
 
 fn print(text: Str) { io.with_stdout(write => write(text)) }
 
 fn add_pattern(image: Path, name: Name, chart: Chart, max_float: Size) {
   block = blocks.encode(chart) catch e { fail Failure.refused("{name} won't fit: {e}") }
-  reads_back = (blocks.decode(block) == chart) catch _ { false }
+  reads_back = (blocks.decode(block).chart == chart) catch _ { false }
   if not reads_back {
     panic("the packed pattern doesn't match its chart, so it wasn't stored")
   }
@@ -111,9 +119,9 @@ fn run(command: Command) -> u8 {
       add_pattern(image.path(), name, read_chart(chart), options.max_float)
     :remove(image, name) => remove_pattern(image.path(), name)
     :list(image) => print(reports.directory_table(image_files.load(image.path())))
-    :draw(file, name, options) => print(read_pattern(file, name).draw(options.across))
-    :passes(file, name) => print(reports.pass_table(read_pattern(file, name)))
-    :floats(file, name, options) => return check_floats(read_pattern(file, name), options.max_float)
+    :draw(file, name, options) => print(chart_in(file, name).draw(options.across))
+    :passes(file, name) => print(reports.pass_table(pattern_in(file, name)))
+    :floats(file, name, options) => return check_floats(chart_in(file, name), options.max_float)
   }
 
   0

@@ -1,4 +1,5 @@
 // These tests run the real main on a simulated machine.
+import codec
 import server/scenarios {
   CommandResult, check_all_or_nothing, check_concurrent, read_file_bytes, run_command, write_file,
 }
@@ -233,6 +234,44 @@ test "list shows the directory, the holes and the free space" with scenarios {
     expect run_command("new empty") == printed("")
     expect run_command("list empty")
       == printed("[D{".".repeat(63)}]\n0 patterns, 2,036 of 2,048 bytes free\n")
+  })
+}
+
+// Makes the image m, with a block that was written by hand from FORMAT.md.
+fn store_by_hand(hex_parts: [Text]) {
+  var memory = memories.Memory(64)
+  memory.add("hand", codec.from_hex(hex_parts.join("")) else panic("the block is in hex"))
+  write_file("m", images.encode(memory))
+}
+
+test "passes shows the stored order, and not the one that add would choose" with scenarios {
+  with_tool(() => {
+    store_by_hand(["020200020002", "01610162", "000001000100", "4080"])
+    expect run_command("draw m hand") == printed("ab\n")
+    expect run_command("passes m hand") == printed("""
+      row  pass  yarn  needles  note
+        1     1  b     01       start with b
+        1     2  a     10       change to a
+      1 row, 2 passes, 1 yarn change
+
+      """)
+  })
+}
+
+test "passes and list show every stored pass, even an empty one" with scenarios {
+  with_tool(() => {
+    store_by_hand(["020100010003", "0161", "000000", "800040"])
+    expect run_command("draw m hand") == printed("aa\n")
+    expect run_command("list m").stdout.lines()[1].words().list()
+      == ["hand", "2", "1", "1", "3", "34", "50"]
+    expect run_command("passes m hand") == printed("""
+      row  pass  yarn  needles  note
+        1     1  a     10       start with a
+        1     2  a     00
+        1     3  a     01
+      1 row, 3 passes, 0 yarn changes
+
+      """)
   })
 }
 

@@ -18,6 +18,11 @@ pub spec fn knits(passes: [Pass], row: [Yarn]) -> Bool {
     and every needle, yarn in row { knits_stitch(passes, needle, yarn) }
 }
 
+// A chart, with the passes of each of its rows.
+pub type Pattern { pub readonly chart: Chart, pub readonly passes: List<List<Pass>> }
+  claim @passes.size == @chart.rows.size
+    and every at, row in @chart.rows { knits(@passes[at], row) }
+
 spec fn lists_each_once(yarns: [Yarn], stitches: [Yarn]) -> Bool {
   every yarn: Yarn {
     yarns.count(each => each == yarn) == if stitches.has(yarn) { 1 } else { 0 }
@@ -70,10 +75,9 @@ fn yarn_order(row: [Yarn], threaded: Yarn?, endings: [Yarn]) -> List<Yarn> {
   yarns_in(row).sorted_by(yarn => if yarn == threaded { 0 } else if yarn == last { 2 } else { 1 })
 }
 
-// Returns the passes of each row, in the order that takes the fewest yarn changes.
-pub fn plan(chart: Chart) -> List<List<Pass>> {
-  claim result.size == chart.rows.size
-  claim every at, row in chart.rows { knits(result[at], row) }
+// Puts each row's passes in the order that takes the fewest yarn changes.
+pub fn plan(chart: Chart) -> Pattern {
+  claim identical(result.chart, chart)
 
   endings = best_endings(chart.rows)
   var planned = List<List<Pass>>()
@@ -84,7 +88,7 @@ pub fn plan(chart: Chart) -> List<List<Pass>> {
     threaded = order.last()
   }
 
-  planned
+  Pattern { chart, passes: planned }
 }
 
 // Says whether a yarn has to be threaded before this pass. The first pass always needs one.
@@ -114,15 +118,20 @@ fn knit_row(passes: [Pass], width: Width) -> List<Yarn>? {
 
 // Runs the passes as the machine does, moving to a new row when every needle has been knitted.
 // Returns none if a needle would be knitted twice in a row, or the last row is left unfinished.
-pub fn knit(passes: [Pass], width: Width) -> List<List<Yarn>>? {
-  var rows = List<List<Yarn>>(), row_start = 0, stitches = 0
+pub fn knit(passes: [Pass], width: Width, key: Map<Yarn, Text>) -> Pattern? {
+  var rows = List<List<Yarn>>(), by_row = List<List<Pass>>(), row_start = 0, stitches = 0
   for at, pass in passes {
     stitches += pass.needles.count(is_selected => is_selected)
     if stitches < width { continue }
-    rows.push(try knit_row(passes[row_start..at + 1], width))
+    row_passes = passes[row_start..at + 1]
+    rows.push(try knit_row(row_passes, width))
+    by_row.push(row_passes)
     row_start = at + 1
     stitches = 0
   }
 
-  if row_start == passes.size { rows } else { none }
+  if rows.is_empty() or row_start < passes.size { return none }
+
+  // allow(slow-guard): it looks at each row's size once, which is far less than knitting them.
+  Pattern { chart: Chart { width, rows, key }, passes: by_row }
 }

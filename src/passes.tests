@@ -1,7 +1,7 @@
 import ./samples { Sample }
 
 test "a row takes one pass for each of its colors" {
-  expect plan(charts.parse("aba")).flatten() == [
+  expect plan(charts.parse("aba")).passes.flatten() == [
     Pass { yarn: 'a', needles: [true, false, true] },
     Pass { yarn: 'b', needles: [false, true, false] },
   ]
@@ -9,7 +9,7 @@ test "a row takes one pass for each of its colors" {
 
 test "each needle gets its charted yarn once, and no pass is wasted" (sample: Sample) {
   chart = sample.chart()
-  for at, passes in plan(chart) {
+  for at, passes in plan(chart).passes {
     expect passes.all(pass => pass.needles.has(true))
     for needle, yarn in chart.rows[at] {
       expect passes.filter(pass => pass.needles[needle]).map(pass => pass.yarn) == [yarn]
@@ -18,7 +18,7 @@ test "each needle gets its charted yarn once, and no pass is wasted" (sample: Sa
 }
 
 fn yarn_sequence(text: Str) -> Text {
-  plan(charts.parse(text)).flatten().map(pass => "{pass.yarn}").join("")
+  plan(charts.parse(text)).passes.flatten().map(pass => "{pass.yarn}").join("")
 }
 
 test "the order of a row's yarns looks several rows ahead" {
@@ -49,7 +49,7 @@ fn fewest_changes(chart: Chart) -> Int? {
 }
 
 fn changes_planned(chart: Chart) -> Int {
-  plan(chart).flatten().chunks_by(pass => pass.yarn).size - 1
+  plan(chart).passes.flatten().chunks_by(pass => pass.yarn).size - 1
 }
 
 test "no order takes fewer yarn changes" (sample: Sample) {
@@ -67,13 +67,14 @@ test "no order takes fewer yarn changes, for every mix of three yarns in five ro
 
 test "knitting the plan makes the chart" (sample: Sample) {
   chart = sample.chart()
-  expect knit(plan(chart).flatten(), chart.width) == chart.rows
+  expect knit(plan(chart).passes.flatten(), chart.width, chart.key) == plan(chart)
 }
 
 test "passes that drop a stitch or knit one twice make nothing" {
   left = Pass { yarn: 'a', needles: [true, false] }
   both = Pass { yarn: 'b', needles: [true, true] }
-  expect knit([both, left], 2) is none
-  expect knit([left, left], 2) is none
-  expect knit([left, both], 2) is none
+  expect knit([], 2, Map()) is none
+  expect knit([both, left], 2, Map()) is none
+  expect knit([left, left], 2, Map()) is none
+  expect knit([left, both], 2, Map()) is none
 }

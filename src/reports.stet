@@ -4,18 +4,18 @@ import ./blocks
 import ./charts { Chart, Yarn }
 import ./floats { Float }
 import ./memories { Entry, Memory }
-import ./passes
+import ./passes { Pattern }
 
 fn yarn_label(chart: Chart, yarn: Yarn) -> Text {
   if chart.key.get(yarn) is some(name) { "{yarn} ({name})" } else { "{yarn}" }
 }
 
-pub fn pass_table(chart: Chart) -> Text {
-  plan = passes.plan(chart)
-  sequence = plan.flatten()
+pub fn pass_table(pattern: Pattern) -> Text {
+  chart = pattern.chart
+  sequence = pattern.passes.flatten()
   var lines: List<List<Text>> = [["row", "pass", "yarn", "needles", "note"]]
   var done = 0, changes = 0
-  for row, row_passes in plan {
+  for row, row_passes in pattern.passes {
     for pass in row_passes {
       needles = pass.needles.map(is_selected => if is_selected { "1" } else { "0" }).join("")
       var line: List<Text> = ["{row + 1}", "{done + 1}", "{pass.yarn}", needles]
@@ -32,7 +32,7 @@ pub fn pass_table(chart: Chart) -> Text {
   }
 
   totals = [
-    plan.size.with_noun("row"),
+    chart.rows.size.with_noun("row"),
     done.with_noun("pass", "passes"),
     changes.with_noun("yarn change"),
   ]
@@ -79,8 +79,9 @@ fn memory_map(memory: Memory) -> Text {
 }
 
 fn entry_line(entry: Entry) -> List<Text> {
-  chart = blocks.decode(entry.block)
-  sequence = passes.plan(chart).flatten()
+  pattern = blocks.decode(entry.block)
+  chart = pattern.chart
+  sequence = pattern.passes.flatten()
   yarns = passes.yarns_in(sequence.map(pass => pass.yarn))
   bytes = memories.entry_size + entry.block.size
   numbers = [chart.width, chart.rows.size, yarns.size, sequence.size, bytes, entry.address]
