@@ -3,6 +3,8 @@ import codec
 import server/scenarios {
   CommandResult, check_all_or_nothing, check_concurrent, read_file_bytes, run_command, write_file,
 }
+import ./machine { Knitted }
+import ./samples { WideSample }
 
 const peak = ". = cream\n# = red\n\n...#....\n..###...\n"
 const checks = "ab\nba\n"
@@ -237,6 +239,21 @@ test "list shows the directory, the holes and the free space" with scenarios {
   })
 }
 
+test "list puts each number in its own column" with scenarios {
+  with_image(128, () => {
+    write_file("steps.txt", "aaaaa\naaaab\naaabc\naabbc\n")
+    expect run_command("add m steps steps.txt") == printed("")
+    expect run_command("list m") == printed("""
+      name   width  rows  yarns  passes  bytes  address
+      peak       8     2      2       4     51       97
+      steps      5     4      3       9     59       58
+      [DDDDDDDDDDDDDDDDDDDDDDDDDD...###################################]
+      2 patterns, 6 of 128 bytes free
+
+      """)
+  })
+}
+
 // Makes the image m, with a block that was written by hand from FORMAT.md.
 fn store_by_hand(hex_parts: [Text]) {
   var memory = memories.Memory(64)
@@ -284,6 +301,79 @@ test "an image that's given in place of a chart is recognized" with scenarios {
 
     write_file("photo.jpg", [0xff, 0xd8])
     expect run_command("draw photo.jpg") == failed(2, "photo.jpg: it isn't UTF-8 text")
+  })
+}
+
+fn knit_image() -> List<Knitted> {
+  machine.knit_all(read_file_bytes("m") else panic("the image was made"))
+}
+
+fn expect_listed(patterns: [Knitted]) {
+  lines =
+    run_command("list m").stdout.replace(",", "").lines().map(line => line.words().list().join(" "))
+  for at, knitted in patterns {
+    Knitted { name, address, size, width, yarns, passes: sequence, rows } = knitted
+    expect lines[at + 1]
+      == "{name} {width} {rows.size} {yarns.size} {sequence.size} {20 + size} {address}"
+  }
+}
+
+fn expect_passes_shown(knitted: Knitted) {
+  listing = run_command("passes m {knitted.name}").stdout
+  lines = listing.lines()
+  expect lines.size == knitted.passes.size + 2
+  for at, pass in knitted.passes {
+    words = lines[at + 1].words().list()
+    expect words[..4].join(" ") == "{pass.row} {at + 1} {pass.symbol} {pass.needles}"
+    expect (words.size > 4) == pass.has_note
+  }
+}
+
+test "the machine knits what was charted, and the commands show what it does" (sample: WideSample)
+    with scenarios {
+  text = sample.chart().draw()
+  with_image(65_535, () => {
+    write_file("wide.txt", text)
+    expect run_command("add m wide wide.txt --max-float 199") == printed("")
+    patterns = knit_image()
+    expect patterns.map(knitted => knitted.drawing()) == [peak, text]
+    expect run_command("draw m wide") == printed(text)
+    expect_passes_shown(patterns[1])
+    expect_listed(patterns)
+  })
+}
+
+type Label = a | b | c | d
+type PlainRows = Int where 0 <= it <= 40
+type Step = add(Label, PlainRows) | remove(Label)
+type Steps = List<Step> where it.size <= 20
+
+test "after any additions and removals, the machine knits just the charts that were kept" (
+  steps: Steps,
+) with scenarios {
+  with_image(250, () => {
+    // This has each chart's text, and the bytes that it takes.
+    var kept = Map<Text, (Text, Int)>()
+    kept["peak"] = (peak, 51)
+    for step in steps {
+      before = read_file_bytes("m")
+      (command, is_accepted) = match step {
+        :add(label, plain_rows) => {
+          text = peak + "########\n".repeat(plain_rows)
+          write_file("next.txt", text)
+          fits = kept.values().sum(((_, bytes)) => bytes) + 51 + plain_rows <= 250 - 12
+          is_added = fits and not kept.has(label.name)
+          if is_added { kept[label.name] = (text, 51 + plain_rows) }
+          ("add m {label} next.txt", is_added)
+        }
+        :remove(label) => ("remove m {label}", kept.swap_remove(label.name) is not none)
+      }
+
+      expect run_command(command).exit_code == if is_accepted { 0 } else { 1 }
+      expect is_accepted or read_file_bytes("m") == before
+      expect Map.of(knit_image(), knitted => (knitted.name, (knitted.drawing(), 20 + knitted.size)))
+        == kept
+    }
   })
 }
 
