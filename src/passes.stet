@@ -1,4 +1,6 @@
 // The carriage holds one yarn at a time, so a row is knitted in one pass for each of its colors.
+part proofs/passes
+
 import ./charts { Chart, Width, Yarn }
 
 // The carriage knits `yarn` on the needles that are true, and slips past the others.
@@ -18,10 +20,24 @@ pub spec fn knits(passes: [Pass], row: [Yarn]) -> Bool {
     and every needle, yarn in row { knits_stitch(passes, needle, yarn) }
 }
 
+spec fn stitch_count(passes: [Pass]) -> Int {
+  passes.sum(pass => pass.needles.count(is_on => is_on))
+}
+
+spec fn ends_with_stitch(passes: [Pass]) -> Bool {
+  passes.size > 0 and passes[passes.size - 1].needles.has(true)
+}
+
+// The passes of all the rows, as the machine gets them, with nothing to mark where a row ends.
+pub spec fn joined(by_row: [List<Pass>]) -> List<Pass> { by_row.flat_map(passes => passes) }
+
 // A chart, with the passes of each of its rows.
 pub type Pattern { pub readonly chart: Chart, pub readonly passes: List<List<Pass>> }
   claim @passes.size == @chart.rows.size
     and every at, row in @chart.rows { knits(@passes[at], row) }
+
+  // The machine moves on as soon as a row is full, so no row can end with an empty pass.
+  claim every row_passes in @passes { ends_with_stitch(row_passes) }
 
 spec fn lists_each_once(yarns: [Yarn], stitches: [Yarn]) -> Bool {
   every yarn: Yarn {
@@ -42,6 +58,7 @@ pub fn yarns_in(stitches: [Yarn]) -> List<Yarn> {
 fn split_row(row: [Yarn], order: [Yarn]) -> List<Pass> {
   proved require lists_each_once(order, row)
   claim knits(result, row)
+  claim if row.size > 0 { ends_with_stitch(result) }
 
   order.map(yarn => Pass { yarn, needles: row.map(stitch => stitch == yarn) })
 }
@@ -116,18 +133,65 @@ fn knit_row(passes: [Pass], width: Width) -> List<Yarn>? {
   row
 }
 
+spec fn runs_as(pattern: Pattern, passes: [Pass], width: Int) -> Bool {
+  joined(pattern.passes) == passes and pattern.chart.width == width
+}
+
 // Runs the passes as the machine does, moving to a new row when every needle has been knitted.
 // Returns none if a needle would be knitted twice in a row, or the last row is left unfinished.
 pub fn knit(passes: [Pass], width: Width, key: Map<Yarn, Text>) -> Pattern? {
+  claim if result is some(made) {
+    joined(made.passes) == passes and made.chart.width == width and identical(made.chart.key, key)
+  }
+
+  claim every pattern: Pattern {
+    if runs_as(pattern, passes, width) {
+      result is some(made)
+        and made.passes == pattern.passes
+        and made.chart.rows == pattern.chart.rows
+    }
+  }
+
   var rows = List<List<Yarn>>(), by_row = List<List<Pass>>(), row_start = 0, stitches = 0
   for at, pass in passes {
+    invariant 0 <= row_start <= at and joined(by_row) == passes[..row_start]
+    invariant stitches == stitch_count(passes[row_start..at]) and stitches < width
+    invariant rows.size == by_row.size
+    invariant every done in by_row { ends_with_stitch(done) }
+    invariant every pattern: Pattern {
+      if runs_as(pattern, passes, width) {
+        rows.size <= pattern.passes.size
+          and by_row == pattern.passes[..rows.size]
+          and rows == pattern.chart.rows[..rows.size]
+      }
+    }
+
     stitches += pass.needles.count(is_selected => is_selected)
     if stitches < width { continue }
     row_passes = passes[row_start..at + 1]
+    prove every pattern: Pattern {
+      if runs_as(pattern, passes, width) {
+        rows.size < pattern.passes.size
+          and row_passes == pattern.passes[rows.size]
+          and knits(row_passes, pattern.chart.rows[rows.size])
+      }
+    } by {
+      count_finds_row(pattern, rows.size, row_start, at)
+      count_finds_row(pattern, rows.size, row_start, at + 1)
+    }
+
     rows.push(try knit_row(row_passes, width))
     by_row.push(row_passes)
     row_start = at + 1
     stitches = 0
+  }
+
+  prove every pattern: Pattern {
+    if runs_as(pattern, passes, width) { rows.size == pattern.passes.size }
+  } by {
+    if rows.size < pattern.passes.size {
+      count_finds_row(pattern, rows.size, row_start, passes.size)
+    }
   }
 
   if rows.is_empty() or row_start < passes.size { return none }

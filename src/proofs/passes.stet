@@ -1,0 +1,51 @@
+// Why counting stitches, as `knit` does, finds just where each row ends.
+part of passes
+
+// Counting the stitches pass by pass gives the same as counting them needle by needle.
+proof fn stitches_up_to(passes: [Pass], row: [Yarn], end: Int) {
+  require knits(passes, row), 0 <= end <= row.size
+  claim passes.sum(pass => pass.needles[..end].count(is_on => is_on)) == end
+  decreases end
+
+  if end > 0 {
+    stitches_up_to(passes, row, end - 1)
+    one_more_needle(passes, end - 1)
+    prove knits_stitch(passes, end - 1, row[end - 1])
+  }
+}
+
+proof fn one_more_needle(passes: [Pass], needle: Int) {
+  require needle >= 0, every pass in passes { needle < pass.needles.size }
+  claim passes.sum(pass => pass.needles[..needle + 1].count(is_on => is_on))
+    == passes.sum(pass => pass.needles[..needle].count(is_on => is_on))
+      + passes.count(pass => selects(pass, needle))
+}
+
+proof fn row_fills_at_its_end(passes: [Pass], row: [Yarn], done: Int) {
+  require knits(passes, row), ends_with_stitch(passes), 0 <= done <= passes.size
+  claim (stitch_count(passes[..done]) >= row.size) == (done == passes.size)
+
+  stitches_up_to(passes, row, row.size)
+  prove stitch_count(passes) == row.size
+  prove stitch_count(passes) == stitch_count(passes[..done]) + stitch_count(passes[done..])
+  prove if done < passes.size { stitch_count(passes[done..]) > 0 }
+}
+
+// From the start of a row, the count first reaches the width with that row's last pass.
+proof fn count_finds_row(pattern: Pattern, row: Int, start: Int, end: Int) {
+  spec sequence = joined(pattern.passes)
+
+  require 0 <= row < pattern.passes.size, start == joined(pattern.passes[..row]).size
+  require start <= end <= sequence.size
+
+  spec row_end = start + pattern.passes[row].size
+  claim row_end <= sequence.size and sequence[start..row_end] == pattern.passes[row]
+  claim (stitch_count(sequence[start..end]) >= pattern.chart.width) == (end >= row_end)
+
+  row_passes = pattern.passes[row]
+  prove sequence == joined(pattern.passes[..row]) + row_passes + joined(pattern.passes[row + 1..])
+  done = min(end, row_end) - start
+  row_fills_at_its_end(row_passes, pattern.chart.rows[row], done)
+  prove sequence[start..end] == row_passes[..done] + sequence[start + done..end]
+  prove stitch_count(sequence[start + done..end]) >= 0
+}
