@@ -1,12 +1,9 @@
 // One pattern as the machine stores it: its yarns, its notes and its rows of needle bits.
-// FORMAT.md describes the bytes.
-import cursor { Cursor }
-import ./charts { Chart, Width, Yarn }
+// layouts.stet turns those into bytes.
+import ./charts { Chart, Yarn }
+import ./layouts { Layout, ListedYarn, Malformed, Note, max_passes, max_yarns }
 import ./memories { Block }
 import ./passes { Pass, Pattern }
-
-const max_yarns = 255
-const max_passes = 65_535
 
 pub type TooComplex = too_many_yarns(Int) | too_many_passes(Int)
 
@@ -18,11 +15,6 @@ pub TooComplex is Shown {
     }
   }
 }
-
-pub data Malformed {}
-
-// Before this pass, thread the yarn at this position in the pattern's list.
-data Note { pass: u16, yarn: u8 }
 
 // The leftmost needle is the highest bit of the first byte.
 fn is_selected(bits: [u8], needle: Size) -> Bool {
@@ -55,20 +47,26 @@ pub proof fn needles_read_back(needles: [Bool]) {
   claim unpack(pack(needles), needles.size) == needles
 }
 
-fn notes_for(sequence: [Pass], yarns: [Yarn]) -> List<Note> {
+fn notes_for(sequence: [Pass], yarns: [ListedYarn]) -> List<Note> {
   var notes = List<Note>()
   for at, pass in sequence {
     if not passes.needs_change(sequence, at) { continue }
-    position = yarns.find(pass.yarn) else panic("every pass uses one of the chart's yarns")
+    position = yarns.find_where(yarn => yarn.symbol == pass.yarn)
+      else panic("every pass uses one of the chart's yarns")
     notes.push(Note { pass: u16(at), yarn: u8(position) })
   }
 
   notes
 }
 
-pub fn encode(chart: Chart) -> Block {
-  // The key comes first, so that it's drawn again in the customer's order.
-  yarns = Set.of(chart.key.keys() + chart.rows.flatten()).keys()
+// The key comes first, so that it's drawn again in the customer's order.
+fn list_yarns(chart: Chart) -> List<ListedYarn> {
+  symbols = Set.of(chart.key.keys() + chart.rows.flatten()).keys()
+  symbols.map(symbol => ListedYarn { symbol, name: chart.key.get(symbol) else "" })
+}
+
+fn lay_out(chart: Chart) -> Layout {
+  yarns = list_yarns(chart)
   if yarns.size > max_yarns { fail TooComplex.too_many_yarns(yarns.size) }
 
   // Counting first saves planning a huge chart only to refuse it.
@@ -77,42 +75,26 @@ pub fn encode(chart: Chart) -> Block {
 
   sequence = passes.plan(chart).passes.flatten()
   notes = notes_for(sequence, yarns)
-  var block: List<u8> = [u8(chart.width), u8(yarns.size)]
-  block.put_be16(u16(notes.size))
-  block.put_be16(u16(sequence.size))
-  for yarn in yarns {
-    name = chart.key.get(yarn) else ""
-    cursor.put_length_prefixed(edit block, "{yarn}{name}")
-  }
-
-  for note in notes {
-    block.put_be16(note.pass)
-    block.push(note.yarn)
-  }
-
-  for pass in sequence { block.extend(pack(pass.needles)) }
-  block
+  Layout { width: chart.width, yarns, notes, bits: sequence.map(pass => pack(pass.needles)) }
 }
 
-// Returns the yarns in their stored order, and the key of those that have names.
-fn read_yarns(edit input: Cursor, count: Size) -> (List<Yarn>, Map<Yarn, Text>) {
-  var yarns = List<Yarn>(), key = Map<Yarn, Text>()
-  for _ in 0..count {
-    bytes = input.length_prefixed()
-    (yarn, symbol_size) = bytes.decode_char(0) else fail Malformed {}
-    name = bytes[symbol_size..].utf8() else fail Malformed {}
-    if not charts.is_symbol(yarn) or yarns.has(yarn) { fail Malformed {} }
-    yarns.push(yarn)
-    if name.is_empty() { continue }
-    if not charts.is_yarn_name(name) { fail Malformed {} }
-    key[yarn] = name
+pub fn encode(chart: Chart) -> Block { layouts.encode(lay_out(chart)) }
+
+fn key_of(yarns: [ListedYarn]) -> Map<Yarn, Text> {
+  var key = Map<Yarn, Text>()
+  for at, yarn in yarns {
+    is_repeated = yarns[..at].any(earlier => earlier.symbol == yarn.symbol)
+    if is_repeated or not charts.is_symbol(yarn.symbol) { fail Malformed {} }
+    if yarn.name.is_empty() { continue }
+    if not charts.is_yarn_name(yarn.name) { fail Malformed {} }
+    key[yarn.symbol] = yarn.name
   }
 
-  (yarns, key)
+  key
 }
 
 // Returns the yarn of each pass. A note holds until the next one.
-fn follow_notes(notes: [Note], yarns: [Yarn], pass_count: u16) -> List<Yarn> {
+fn follow_notes(notes: [Note], yarns: [ListedYarn], pass_count: u16) -> List<Yarn> {
   if notes.first()?.pass != 0 { fail Malformed {} }
 
   var threaded = List<Yarn>()
@@ -120,30 +102,20 @@ fn follow_notes(notes: [Note], yarns: [Yarn], pass_count: u16) -> List<Yarn> {
     yarn = yarns.get(note.yarn) else fail Malformed {}
     end = notes.get(at + 1)?.pass else pass_count
     if end <= note.pass { fail Malformed {} }
-    threaded.grow_to(end, yarn)
+    threaded.grow_to(end, yarn.symbol)
   }
 
   threaded
 }
 
-fn read_pattern(edit input: Cursor) -> Pattern {
-  width = Width.of(input.u8()) else fail Malformed {}
-  yarn_count = input.u8()
-  note_count = input.be16()
-  pass_count = input.be16()
-  (yarns, key) = read_yarns(edit input, yarn_count)
-  notes = List.filled_by(note_count, _ => Note { pass: input.be16(), yarn: input.u8() })
-  sequence = follow_notes(notes, yarns, pass_count).map(yarn => {
-    Pass { yarn, needles: unpack(input.bytes(width.ceil_div(8)), width) }
+fn knit_layout(layout: Layout) -> Pattern {
+  threaded = follow_notes(layout.notes, layout.yarns, u16(layout.bits.size))
+  sequence = List.filled_by(layout.bits.size, at => {
+    Pass { yarn: threaded[at], needles: unpack(layout.bits[at], layout.width) }
   })
 
-  passes.knit(sequence, width, key) else fail Malformed {}
+  passes.knit(sequence, layout.width, key_of(layout.yarns)) else fail Malformed {}
 }
 
 // The passes are the stored ones, which needn't be those that `encode` would plan.
-pub fn decode(block: [u8]) -> Pattern {
-  var input = cursor.new(block)
-  pattern = read_pattern(edit input) catch cursor.Error(_) { fail Malformed {} }
-  if not input.is_at_end() { fail Malformed {} }
-  pattern
-}
+pub fn decode(block: [u8]) -> Pattern { knit_layout(layouts.decode(block)) }

@@ -7,6 +7,7 @@ import ./charts { Chart }
 import ./floats
 import ./image_files
 import ./images
+import ./layouts
 import ./memories { MemorySize, Name, Refusal }
 import ./passes { Pattern }
 import ./reports
@@ -138,7 +139,7 @@ fn main() -> u8 {
       Failure(:refused(message)) => report(1, message)
       Failure(:unusable_file(message)) => report(2, message)
       images.Damage(damage) => report(2, damage.message)
-      blocks.Malformed(_) =>
+      layouts.Malformed(_) =>
         report(2, "the image is damaged: it has a pattern that can't be knitted")
       io.Error(e) => report(2, e.unquoted())
     }
