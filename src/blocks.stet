@@ -18,7 +18,34 @@ pub TooComplex is Shown {
 
 // The leftmost needle is the highest bit of the first byte.
 fn is_selected(bits: [u8], needle: Size) -> Bool {
+  claim result == ((bits[needle / 8] & [u8(128), 64, 32, 16, 8, 4, 2, 1][needle % 8]) != 0)
+
   ((bits[needle / 8] >> (7 - needle % 8)) & 1) == 1
+}
+
+// The first note is for pass 0, and each of the others is for a later pass than the one before.
+spec fn are_in_order(notes: [Note], pass_count: Int) -> Bool {
+  notes.size > 0 and notes[0].pass == 0 and every at, note in notes {
+    note.pass < pass_count and every earlier in 0..at { notes[earlier].pass < note.pass }
+  }
+}
+
+// The yarn that's in the carriage for a pass is the one that the latest note so far has named.
+spec fn threaded_for(pass: Int, notes: [Note], yarns: [ListedYarn]) -> Yarn? {
+  note = try notes.last()
+  if note.pass > pass { return threaded_for(pass, notes[..notes.size - 1], yarns) }
+  yarns.get(note.yarn)?.symbol
+}
+
+// A machine that follows the layout makes just these passes.
+spec fn runs(layout: Layout, sequence: [Pass]) -> Bool {
+  layout.bits.size == sequence.size
+    and are_in_order(layout.notes, sequence.size)
+    and every at, pass in sequence {
+      threaded_for(at, layout.notes, layout.yarns) == pass.yarn
+        and pass.needles.size == layout.width
+        and every needle, is_on in pass.needles { is_selected(layout.bits[at], needle) == is_on }
+    }
 }
 
 fn pack(needles: [Bool]) -> List<u8> {
@@ -48,8 +75,14 @@ pub proof fn needles_read_back(needles: [Bool]) {
 }
 
 fn notes_for(sequence: [Pass], yarns: [ListedYarn]) -> List<Note> {
+  claim if sequence.size > 0 { are_in_order(result, sequence.size) }
+  claim every at, pass in sequence { threaded_for(at, result, yarns) == pass.yarn }
+
   var notes = List<Note>()
   for at, pass in sequence {
+    invariant if at == 0 { notes.size == 0 } else { are_in_order(notes, at) }
+    invariant every done in 0..at { threaded_for(done, notes, yarns) == sequence[done].yarn }
+
     if not passes.needs_change(sequence, at) { continue }
     position = yarns.find_where(yarn => yarn.symbol == pass.yarn)
       else panic("every pass uses one of the chart's yarns")
@@ -66,6 +99,8 @@ fn list_yarns(chart: Chart) -> List<ListedYarn> {
 }
 
 fn lay_out(chart: Chart) -> Layout {
+  claim if succeeds { runs(result, passes.joined(passes.plan(chart).passes)) }
+
   yarns = list_yarns(chart)
   if yarns.size > max_yarns { fail TooComplex.too_many_yarns(yarns.size) }
 
@@ -95,10 +130,22 @@ fn key_of(yarns: [ListedYarn]) -> Map<Yarn, Text> {
 
 // Returns the yarn of each pass. A note holds until the next one.
 fn follow_notes(notes: [Note], yarns: [ListedYarn], pass_count: u16) -> List<Yarn> {
+  claim succeeds
+    == (are_in_order(notes, pass_count) and every note in notes { note.yarn < yarns.size })
+  claim if succeeds {
+    result.size == pass_count
+      and every at, yarn in result { threaded_for(at, notes, yarns) == yarn }
+  }
+
   if notes.first()?.pass != 0 { fail Malformed {} }
 
   var threaded = List<Yarn>()
   for at, note in notes {
+    invariant threaded.size == (notes.get(at)?.pass else pass_count)
+    invariant at == 0 or are_in_order(notes[..at], threaded.size)
+    invariant every done in 0..at { notes[done].yarn < yarns.size }
+    invariant every pass, symbol in threaded { threaded_for(pass, notes[..at], yarns) == symbol }
+
     yarn = yarns.get(note.yarn) else fail Malformed {}
     end = notes.get(at + 1)?.pass else pass_count
     if end <= note.pass { fail Malformed {} }
@@ -109,6 +156,8 @@ fn follow_notes(notes: [Note], yarns: [ListedYarn], pass_count: u16) -> List<Yar
 }
 
 fn knit_layout(layout: Layout) -> Pattern {
+  claim if succeeds { runs(layout, passes.joined(result.passes)) }
+
   threaded = follow_notes(layout.notes, layout.yarns, u16(layout.bits.size))
   sequence = List.filled_by(layout.bits.size, at => {
     Pass { yarn: threaded[at], needles: unpack(layout.bits[at], layout.width) }
