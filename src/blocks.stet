@@ -41,11 +41,34 @@ spec fn threaded_for(pass: Int, notes: [Note], yarns: [ListedYarn]) -> Yarn? {
 spec fn runs(layout: Layout, sequence: [Pass]) -> Bool {
   layout.bits.size == sequence.size
     and are_in_order(layout.notes, sequence.size)
+    and (every note in layout.notes { note.yarn < layout.yarns.size })
     and every at, pass in sequence {
       threaded_for(at, layout.notes, layout.yarns) == pass.yarn
         and pass.needles.size == layout.width
         and every needle, is_on in pass.needles { is_selected(layout.bits[at], needle) == is_on }
     }
+}
+
+// The key is the listed yarns that have names, in their order.
+spec fn gives_key(yarns: [ListedYarn], key: Map<Yarn, Text>) -> Bool {
+  named = yarns.filter(yarn => not yarn.name.is_empty())
+  key.keys() == named.map(yarn => yarn.symbol) and key.values() == named.map(yarn => yarn.name)
+}
+
+// No symbol is listed twice, and all can be printed, along with their names.
+spec fn can_be_drawn(yarns: [ListedYarn]) -> Bool {
+  yarns.all_distinct(yarn => yarn.symbol) and every yarn in yarns {
+    charts.is_symbol(yarn.symbol) and (yarn.name.is_empty() or charts.is_yarn_name(yarn.name))
+  }
+}
+
+// This is what FORMAT.md asks of a pattern's block. The writer and the reader are each proved
+// against it, so they can't agree on a slip.
+pub spec fn stores(layout: Layout, pattern: Pattern) -> Bool {
+  layout.width == pattern.chart.width
+    and runs(layout, passes.joined(pattern.passes))
+    and gives_key(layout.yarns, pattern.chart.key)
+    and can_be_drawn(layout.yarns)
 }
 
 fn pack(needles: [Bool]) -> List<u8> {
@@ -76,6 +99,7 @@ pub proof fn needles_read_back(needles: [Bool]) {
 
 fn notes_for(sequence: [Pass], yarns: [ListedYarn]) -> List<Note> {
   claim if sequence.size > 0 { are_in_order(result, sequence.size) }
+  claim every note in result { note.yarn < yarns.size }
   claim every at, pass in sequence { threaded_for(at, result, yarns) == pass.yarn }
 
   var notes = List<Note>()
@@ -94,12 +118,24 @@ fn notes_for(sequence: [Pass], yarns: [ListedYarn]) -> List<Note> {
 
 // The key comes first, so that it's drawn again in the customer's order.
 fn list_yarns(chart: Chart) -> List<ListedYarn> {
-  symbols = Set.of(chart.key.keys() + chart.rows.flatten()).keys()
-  symbols.map(symbol => ListedYarn { symbol, name: chart.key.get(symbol) else "" })
+  claim if chart.is_printable() { gives_key(result, chart.key) and can_be_drawn(result) }
+
+  named = chart.key.map((symbol, name) => ListedYarn { symbol, name })
+  others = Set.of(chart.rows.flatten()).keys().filter(symbol => not chart.key.has(symbol))
+  unnamed = others.map(symbol => ListedYarn { symbol, name: "" })
+  prove unnamed.filter(yarn => not yarn.name.is_empty()) == []
+  prove if chart.is_printable() { named.filter(yarn => not yarn.name.is_empty()) == named }
+  prove if chart.is_printable() {
+    every symbol in others { charts.is_symbol(symbol) }
+  }
+
+  prove others.all_distinct(symbol => symbol)
+  prove (named + unnamed).all_distinct(yarn => yarn.symbol)
+  named + unnamed
 }
 
 fn lay_out(chart: Chart) -> Layout {
-  claim if succeeds { runs(result, passes.joined(passes.plan(chart).passes)) }
+  claim if succeeds and chart.is_printable() { stores(result, passes.plan(chart)) }
 
   yarns = list_yarns(chart)
   if yarns.size > max_yarns { fail TooComplex.too_many_yarns(yarns.size) }
@@ -113,11 +149,24 @@ fn lay_out(chart: Chart) -> Layout {
   Layout { width: chart.width, yarns, notes, bits: sequence.map(pass => pack(pass.needles)) }
 }
 
-pub fn encode(chart: Chart) -> Block { layouts.encode(lay_out(chart)) }
+pub fn encode(chart: Chart) -> Block {
+  claim if succeeds and chart.is_printable() {
+    any layout: Layout {
+      result == layout.bytes() and stores(layout, passes.plan(chart))
+    }
+  }
+
+  layouts.encode(lay_out(chart))
+}
 
 fn key_of(yarns: [ListedYarn]) -> Map<Yarn, Text> {
+  claim succeeds == can_be_drawn(yarns)
+  claim if succeeds { gives_key(yarns, result) }
+
   var key = Map<Yarn, Text>()
   for at, yarn in yarns {
+    invariant can_be_drawn(yarns[..at]) and gives_key(yarns[..at], key)
+
     is_repeated = yarns[..at].any(earlier => earlier.symbol == yarn.symbol)
     if is_repeated or not charts.is_symbol(yarn.symbol) { fail Malformed {} }
     if yarn.name.is_empty() { continue }
@@ -156,15 +205,42 @@ fn follow_notes(notes: [Note], yarns: [ListedYarn], pass_count: u16) -> List<Yar
 }
 
 fn knit_layout(layout: Layout) -> Pattern {
-  claim if succeeds { runs(layout, passes.joined(result.passes)) }
+  claim if succeeds { stores(layout, result) }
+  claim every pattern: Pattern {
+    if stores(layout, pattern) { succeeds and identical(result, pattern) }
+  }
 
+  proof maps_go_by_entries()
   threaded = follow_notes(layout.notes, layout.yarns, u16(layout.bits.size))
   sequence = List.filled_by(layout.bits.size, at => {
     Pass { yarn: threaded[at], needles: unpack(layout.bits[at], layout.width) }
   })
 
-  passes.knit(sequence, layout.width, key_of(layout.yarns)) else fail Malformed {}
+  key = key_of(layout.yarns)
+  prove every other: Map<Yarn, Text> {
+    if gives_key(layout.yarns, other) { identical(other, key) }
+  }
+
+  passes.knit(sequence, layout.width, key) else fail Malformed {}
 }
 
 // The passes are the stored ones, which needn't be those that `encode` would plan.
-pub fn decode(block: [u8]) -> Pattern { knit_layout(layouts.decode(block)) }
+pub fn decode(block: [u8]) -> Pattern {
+  claim never panics
+  claim terminates
+  claim every layout: Layout, pattern: Pattern {
+    if block == layout.bytes() and stores(layout, pattern) {
+      succeeds and identical(result, pattern)
+    }
+  }
+
+  knit_layout(layouts.decode(block))
+}
+
+// Whatever a customer's file says, its stored pattern has the same stitches, and the same key in
+// the same order.
+pub proof fn reads_back(text: Str) {
+  claim if charts.parse(text) returns chart and encode(chart) returns block {
+    identical(decode(block).chart, chart)
+  }
+}

@@ -51,6 +51,16 @@ pub fn is_yarn_name(name: Str) -> Bool {
   not name.is_empty() and name.char_list().all(letter => not letter.is_unsafe_to_print())
 }
 
+pub spec fn Chart.is_printable(self) -> Bool {
+  is_printable_key(@key) and every row in @rows {
+    every yarn in row { is_symbol(yarn) }
+  }
+}
+
+spec fn is_printable_key(key: Map<Yarn, Text>) -> Bool {
+  every yarn, name in key { is_symbol(yarn) and is_yarn_name(name) }
+}
+
 fn parse_symbol(text: Str) -> Yarn? {
   [symbol] = text.char_list() else return none
   if is_symbol(symbol) { symbol } else { none }
@@ -60,6 +70,8 @@ fn parse_symbol(text: Str) -> Yarn? {
 fn is_key_line(line: Str) -> Bool { line.contains(" = ") }
 
 fn add_to_key(edit key: Map<Yarn, Text>, line: Str) {
+  claim if is_printable_key(old key) { is_printable_key(key) }
+
   (symbol, some(rest)) = line.cut_text(" = ") else fail Mistake.bad_key
   yarn = parse_symbol(symbol) else fail Mistake.bad_key
   name = unicode.trim(rest)
@@ -69,6 +81,10 @@ fn add_to_key(edit key: Map<Yarn, Text>, line: Str) {
 }
 
 fn parse_row(line: Str, key: Map<Yarn, Text>, expected_width: Int?) -> List<Yarn> {
+  claim if succeeds {
+    every yarn in result { is_symbol(yarn) }
+  }
+
   var row = List<Yarn>()
 
   // Going by graphemes keeps what looks like one stitch from being counted as several.
@@ -84,15 +100,23 @@ fn parse_row(line: Str, key: Map<Yarn, Text>, expected_width: Int?) -> List<Yarn
 }
 
 pub fn parse(text: Str) -> Chart {
+  claim if succeeds { result.is_printable() }
+
   lines = text.lines()
   var key = Map<Yarn, Text>()
   for index, line in lines {
+    invariant is_printable_key(key)
+
     if not is_key_line(line) { continue }
     add_to_key(edit key, line) catch mistake { fail BadLine { line_number: index + 1, mistake } }
   }
 
   var rows = List<List<Yarn>>()
   for index, line in lines {
+    invariant every done in rows {
+      every yarn in done { is_symbol(yarn) }
+    }
+
     if line.is_empty() or is_key_line(line) { continue }
     row = parse_row(line, key, rows.first()?.size) catch mistake {
       fail BadLine { line_number: index + 1, mistake }
