@@ -17,6 +17,13 @@ pub table Damage | message: Str {
 fn checksum(image: [u8]) -> u32 { crc.crc32(0, image[size_at..]) }
 
 fn encode_entry(entry: Entry) -> List<u8> {
+  // This is the table under "Directory entry" in FORMAT.md.
+  claim result
+    == entry.name.bytes
+      + repeated_byte(0, 16 - entry.name.size)
+      + big_endian_bytes(entry.address, 2)
+      + big_endian_bytes(entry.block.size, 2)
+
   var bytes = copy entry.name.bytes
   bytes.grow_to(name_size, 0)
   bytes.put_be16(u16(entry.address))
@@ -30,10 +37,24 @@ spec fn is_written(image: [u8], position: Size, entry: Entry) -> Bool {
     and image.slice(entry.address, entry.end()) == entry.block
 }
 
+// This is the table under "Header" in FORMAT.md.
+spec fn has_header(image: [u8], entry_count: Int) -> Bool {
+  12 <= image.size <= 65_535
+    and image[..4] == "KNT1".bytes
+    and big_endian(image[4..8]) == crc.crc32(0, image[8..])
+    and big_endian(image[8..10]) == image.size
+    and big_endian(image[10..12]) == entry_count
+}
+
+spec fn is_image_of(image: [u8], memory: Memory) -> Bool {
+  image.size == memory.size
+    and has_header(image, memory.entries.size)
+    and every position, entry in memory.entries { is_written(image, position, entry) }
+}
+
 // Free space is written as zeros, so nothing is left of a pattern that was removed.
 pub fn encode(memory: Memory) -> List<u8> {
-  claim result.size == memory.size
-  claim every position, entry in memory.entries { is_written(result, position, entry) }
+  claim is_image_of(result, memory)
 
   var image = List.filled(memory.size, u8(0))
   for position, entry in memory.entries {
@@ -51,6 +72,11 @@ pub fn encode(memory: Memory) -> List<u8> {
 }
 
 fn decode_entry(image: [u8], position: Size) -> Entry? {
+  claim if result is some(entry) { image.slice(entry.address, entry.end()) == entry.block }
+  claim every entry: Entry {
+    if entry.end() <= memories.max_size and is_written(image, position, entry) { result == entry }
+  }
+
   bytes = try image.slice(directory_end(position), directory_end(position + 1))
   name = try bytes[..name_size].cut(0).0.utf8()
   address = Int(bytes.load_be16(name_size))
@@ -59,6 +85,16 @@ fn decode_entry(image: [u8], position: Size) -> Entry? {
 }
 
 pub fn decode(image: [u8]) -> Memory {
+  claim never panics
+  claim terminates
+  claim if succeeds {
+    result.size == image.size and has_header(image, result.entries.size)
+  }
+
+  claim every memory: Memory {
+    if is_image_of(image, memory) { succeeds and result == memory }
+  }
+
   if image.be32(0) != magic { fail Damage.not_an_image }
   size = MemorySize.of(image.size) else fail Damage.wrong_size
   if image.load_be16(size_at) != size { fail Damage.wrong_size }
@@ -66,11 +102,17 @@ pub fn decode(image: [u8]) -> Memory {
 
   var entries = List<Entry>()
   for position in 0..Int(image.load_be16(count_at)) {
+    invariant every memory: Memory {
+      if is_image_of(image, memory) { entries == memory.entries[..position] }
+    }
+
     entries.push(decode_entry(image, position) else fail Damage.bad_directory)
   }
 
   Memory.of(size, entries) else fail Damage.bad_directory
 }
+
+pub proof fn reads_back(memory: Memory) { claim decode(encode(memory)) == memory }
 
 // The first bytes alone don't settle this, since they could also begin a row of a chart.
 pub fn is_image(contents: [u8]) -> Bool {
