@@ -119,6 +119,10 @@ fn notes_for(sequence: [Pass], yarns: [ListedYarn]) -> List<Note> {
 // The key comes first, so that it's drawn again in the customer's order.
 fn list_yarns(chart: Chart) -> List<ListedYarn> {
   claim if chart.is_printable() { gives_key(result, chart.key) and can_be_drawn(result) }
+  claim every symbol: Yarn {
+    result.any(yarn => yarn.symbol == symbol)
+      == (chart.key.has(symbol) or chart.rows.any(row => row.has(symbol)))
+  }
 
   named = chart.key.map((symbol, name) => ListedYarn { symbol, name })
   others = Set.of(chart.rows.flatten()).keys().filter(symbol => not chart.key.has(symbol))
@@ -129,12 +133,20 @@ fn list_yarns(chart: Chart) -> List<ListedYarn> {
     every symbol in others { charts.is_symbol(symbol) }
   }
 
+  prove every row in chart.rows {
+    every symbol in row { chart.key.has(symbol) or others.has(symbol) }
+  }
+
+  prove every symbol in others { (named + unnamed).any(yarn => yarn.symbol == symbol) }
+  prove every symbol, _ in chart.key { (named + unnamed).any(yarn => yarn.symbol == symbol) }
   prove others.all_distinct(symbol => symbol)
   prove (named + unnamed).all_distinct(yarn => yarn.symbol)
   named + unnamed
 }
 
 fn lay_out(chart: Chart) -> Layout {
+  claim fails
+    == (list_yarns(chart).size > 255 or passes.joined(passes.plan(chart).passes).size > 65_535)
   claim if succeeds and chart.is_printable() { stores(result, passes.plan(chart)) }
 
   yarns = list_yarns(chart)
@@ -150,6 +162,9 @@ fn lay_out(chart: Chart) -> Layout {
 }
 
 pub fn encode(chart: Chart) -> Block {
+  // It's only refused if the block's counts couldn't hold its yarns or its passes.
+  claim fails
+    == (list_yarns(chart).size > 255 or passes.joined(passes.plan(chart).passes).size > 65_535)
   claim if succeeds and chart.is_printable() {
     any layout: Layout {
       result == layout.bytes() and stores(layout, passes.plan(chart))

@@ -17,6 +17,9 @@ const usual_memory_size = 2048
 
 claim never uses files except [files.read, image_files.create, image_files.change]
 
+// No command can get at an image's patterns without their being checked.
+claim never uses images.decode except [image_files.checked_decode, images.is_image]
+
 // Packs colorwork charts into a knitting machine's memory image.
 // FILE is a chart, or an image if it's followed by a pattern's NAME.
 type Command =

@@ -96,6 +96,10 @@ fn yarn_order(row: [Yarn], threaded: Yarn?, endings: [Yarn]) -> List<Yarn> {
 pub fn plan(chart: Chart) -> Pattern {
   claim identical(result.chart, chart)
 
+  // No pass is wasted: a row has just one for each of its colors.
+  claim every at, row in chart.rows { result.passes[at].size == yarns_in(row).size }
+  claim joined(result.passes).size == chart.rows.sum(row => yarns_in(row).size)
+
   endings = best_endings(chart.rows)
   var planned = List<List<Pass>>()
   var threaded: Yarn? = none
