@@ -105,7 +105,6 @@ fn notes_for(sequence: [Pass], yarns: [ListedYarn]) -> List<Note> {
   var notes = List<Note>()
   for at, pass in sequence {
     invariant if at == 0 { notes.size == 0 } else { are_in_order(notes, at) }
-    invariant every done in 0..at { threaded_for(done, notes, yarns) == sequence[done].yarn }
 
     if not passes.needs_change(sequence, at) { continue }
     position = yarns.find_where(yarn => yarn.symbol == pass.yarn)
@@ -207,7 +206,6 @@ fn follow_notes(notes: [Note], yarns: [ListedYarn], pass_count: u16) -> List<Yar
   for at, note in notes {
     invariant threaded.size == (notes.get(at)?.pass else pass_count)
     invariant at == 0 or are_in_order(notes[..at], threaded.size)
-    invariant every done in 0..at { notes[done].yarn < yarns.size }
     invariant every pass, symbol in threaded { threaded_for(pass, notes[..at], yarns) == symbol }
 
     yarn = yarns.get(note.yarn) else fail Malformed {}

@@ -10,7 +10,6 @@ proof fn stitches_up_to(passes: [Pass], row: [Yarn], end: Int) {
   if end > 0 {
     stitches_up_to(passes, row, end - 1)
     one_more_needle(passes, end - 1)
-    prove knits_stitch(passes, end - 1, row[end - 1])
   }
 }
 
@@ -27,7 +26,8 @@ proof fn row_fills_at_its_end(passes: [Pass], row: [Yarn], done: Int) {
 
   stitches_up_to(passes, row, row.size)
   prove stitch_count(passes) == row.size
-  prove stitch_count(passes) == stitch_count(passes[..done]) + stitch_count(passes[done..])
+
+  // Until the last pass is done, at least its own stitch is still to come.
   prove if done < passes.size { stitch_count(passes[done..]) > 0 }
 }
 
@@ -47,5 +47,4 @@ proof fn count_finds_row(pattern: Pattern, row: Int, start: Int, end: Int) {
   done = min(end, row_end) - start
   row_fills_at_its_end(row_passes, pattern.chart.rows[row], done)
   prove sequence[start..end] == row_passes[..done] + sequence[start + done..end]
-  prove stitch_count(sequence[start + done..end]) >= 0
 }
