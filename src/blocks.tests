@@ -62,6 +62,30 @@ test "a block that the machine couldn't knit is malformed" {
   expect peak_with(25, 0x3c) fails Malformed {}  // A stitch is knitted twice.
 }
 
+fn from_parts(hex_parts: [Text]) -> Chart {
+  decode(codec.from_hex(hex_parts.join("")) else panic("the block is in hex")).chart
+}
+
+test "a block from elsewhere may repeat a note, or set the bits past its last needle" {
+  expect from_parts(["020100020002", "0161", "000000000100", "8040"]).draw() == "aa\n"
+  expect from_parts(["020100010001", "0161", "000000", "ff"]).draw() == "aa\n"
+}
+
+test "a block from elsewhere is malformed if its passes or yarns make no sense" {
+  no_passes: List<Text> = ["020100000000", "0161"]
+  ends_with_empty_pass: List<Text> = ["020100010002", "0161", "000000", "c000"]
+  two_notes_for_a_pass: List<Text> = ["020200020001", "01610162", "000000000001", "c0"]
+  notes_out_of_order: List<Text> = ["020200030003", "01610162", "000000000201000100", "c0c0c0"]
+  no_symbol: List<Text> = ["020100010001", "00", "000000", "c0"]
+  space_as_symbol: List<Text> = ["020100010001", "0120", "000000", "c0"]
+  expect from_parts(
+    each(
+      no_passes, ends_with_empty_pass, two_notes_for_a_pass, notes_out_of_order, no_symbol,
+      space_as_symbol,
+    )
+  ) fails Malformed {}
+}
+
 test "with any byte changed, a block is malformed or is a chart that can be stored" {
   for at in 0..peak().size {
     for byte in 0..256 {

@@ -139,6 +139,17 @@ test "a refusal leaves the image unchanged" with scenarios {
   })
 }
 
+test "a chart with more yarns than a block can count is refused" with scenarios {
+  with_image(65_535, () => {
+    symbols = List.filled_by(256, at => Char.of(u32(0x100 + at)) else panic("these are letters"))
+    write_file("rainbow.txt", symbols.map(symbol => "{symbol}\n").join(""))
+    expect_unchanged(
+      "add m rainbow rainbow.txt",
+      failed(1, "rainbow won't fit: it has 256 yarns, and a pattern can have 255"),
+    )
+  })
+}
+
 test "free space is gathered for a pattern that fits, and not for one that's refused"
     with scenarios {
   with_image(108, () => {

@@ -53,6 +53,10 @@ fill_largest_image a 65492
 expect_exit 0 "$PROGRAM" list big.img
 expect_text out '1 pattern, 0 of 65,535 bytes free'
 
+chart_of ab 32768 > tall.txt
+expect_exit 1 "$PROGRAM" add empty.img tall tall.txt
+expect_text err 'its 65536 passes are more than any image can hold'
+
 fill_largest_image "$(chart_of ab 100 | tr -d '\n')" 1235
 expect_exit 0 "$PROGRAM" passes big.img big
 expect_text out '1,235 rows, 2,470 passes, 1,235 yarn changes'
