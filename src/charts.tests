@@ -42,6 +42,17 @@ test "a key names every yarn once" {
     == "line 1: a line of the key should look like \"# = navy\""
 }
 
+test "spaces of any kind are trimmed from a yarn's name" {
+  expect parse("o = \u{a0}red\u{3000}\no").draw() == "o = red\n\no\n"
+}
+
+test "no symbol can control the terminal" {
+  for code in 0..0x11_0000 {
+    symbol = Char.of(u32(code)) else continue
+    if symbol.is_unsafe_to_print() { expect not is_symbol(symbol) }
+  }
+}
+
 test "a drawing reads back as the same chart" (sample: Sample) {
   chart = sample.chart()
   expect parse(chart.draw()) == chart

@@ -23,7 +23,10 @@ test "draw shows a chart, and its repeats" with scenarios {
   with_tool(() => {
     expect run_command("draw peak.txt") == printed(peak)
     expect run_command("draw checks.txt --across 3") == printed("ababab\nbababa\n")
+    expect run_command("draw checks.txt --across 200")
+      == printed("{"ab".repeat(200)}\n{"ba".repeat(200)}\n")
     expect run_command("draw checks.txt --across 0").exit_code == 2
+    expect run_command("draw checks.txt --across 201").exit_code == 2
   })
 }
 
@@ -228,6 +231,7 @@ test "names and sizes are checked on the command line" with scenarios {
       expect result.exit_code == 2 and result.stderr.contains("has to be 1 to 16 of")
     }
 
+    expect run_command("add m az-AZ_09. checks.txt") == printed("")
     for size in [11, 65_536] { expect run_command("new other --size {size}").exit_code == 2 }
   })
 }
