@@ -4,6 +4,7 @@
 - **What are the machine's sizes?** The spec invents the machine but gives no numbers. Here it has 200 needles, 2,048 bytes of memory unless `new` is told otherwise, and 16-bit addresses.
 - **Should a long float keep a pattern out of the machine?** The spec says only that floats are reported, so `add` warns and stores the pattern. A float is long if it passes more than 5 stitches, unless `--max-float` says otherwise.
 - **Is a yarn that rests for some rows a float?** Here it isn't. It waits at the edge, and isn't behind any stitches, so only the side-to-side join is measured.
+- **Is an image damaged if its checksum is right, but its unused bits aren't zeros?** Here it isn't. Free space, the bytes after a name's first zero and the bits past a pass's last needle are ignored, and the next change writes the first two as zeros.
 
 ## Rules that must always hold
 1. Every stitch in a row is knitted by exactly one pass, in its charted color.
