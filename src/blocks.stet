@@ -206,6 +206,8 @@ fn follow_notes(notes: [Note], yarns: [ListedYarn], pass_count: u16) -> List<Yar
   for at, note in notes {
     invariant threaded.size == (notes.get(at)?.pass else pass_count)
     invariant at == 0 or are_in_order(notes[..at], threaded.size)
+
+    // The notes so far settle the yarn of every pass before the next note.
     invariant every pass, symbol in threaded { threaded_for(pass, notes[..at], yarns) == symbol }
 
     yarn = yarns.get(note.yarn) else fail Malformed {}

@@ -25,6 +25,8 @@ proof fn row_fills_at_its_end(passes: [Pass], row: [Yarn], done: Int) {
   claim (stitch_count(passes[..done]) >= row.size) == (done == passes.size)
 
   stitches_up_to(passes, row, row.size)
+
+  // Together, the passes make one stitch on each needle.
   prove stitch_count(passes) == row.size
 
   // Until the last pass is done, at least its own stitch is still to come.
