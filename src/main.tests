@@ -142,6 +142,16 @@ test "a refusal leaves the image unchanged" with scenarios {
   })
 }
 
+test "an invisible character isn't knitted as a stitch" with scenarios {
+  with_image(200, () => {
+    write_file("pasted.txt", "ab{each("\u{ad}", "\u{3164}", "\u{2800}")}\naba\n")
+    expect_unchanged(
+      "add m pasted pasted.txt",
+      failed(2, "pasted.txt: line 1: stitch 3 isn't a single visible character"),
+    )
+  })
+}
+
 test "a chart with more yarns than a block can count is refused" with scenarios {
   with_image(65_535, () => {
     symbols = List.filled_by(256, at => Char.of(u32(0x100 + at)) else panic("these are letters"))
