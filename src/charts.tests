@@ -53,6 +53,38 @@ test "no symbol can control the terminal" {
   }
 }
 
+fn characters(first: Int, last: Int) -> List<Char> {
+  List.filled_by(last - first + 1, at => u32(first + at)).filter_map(code => Char.of(code))
+}
+
+fn is_accepted(symbol: Char) -> Bool { refusal("{symbol}") == "accepted" }
+
+fn accepted_stitches() -> List<Char> { characters(0, 0x10_ffff).filter(is_accepted) }
+
+test "of all the characters, none that Unicode calls invisible is a stitch" {
+  stitches = Set.of(accepted_stitches())
+  for property in ["Default_Ignorable_Code_Point", "White_Space", "Control", "Format"] {
+    ranges = unicode.property_ranges(property) else panic("Unicode has this property")
+    for range in ranges.chunks(2) {
+      expect characters(range[0], range[1]).first_where(symbol => stitches.has(symbol)) is none
+    }
+  }
+}
+
+test "the characters that charts are drawn with are stitches" {
+  (first, last) = each(
+    (0x21, 0x7e),        // ASCII
+    (0xae, 0x17f),       // Latin letters
+    (0x2500, 0x27bf),    // boxes, blocks, shapes and dingbats
+    (0x2801, 0x28ff),    // Braille dots
+    (0x4e00, 0x9fff),    // Han
+    (0xac00, 0xd7a3),    // Hangul syllables
+    (0xe000, 0xf8ff),    // private use, as in knitting fonts
+    (0x1f7e0, 0x1f7eb),  // colored circles and squares
+  )
+  expect characters(first, last).first_where(symbol => not is_accepted(symbol)) is none
+}
+
 test "a drawing reads back as the same chart" (sample: Sample) {
   chart = sample.chart()
   expect parse(chart.draw()) == chart
