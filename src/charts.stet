@@ -43,6 +43,8 @@ pub NoRows is Shown {
   fn text(self) -> Text { "the chart has no rows" }
 }
 
+// This is all that's asked of a stored symbol. Asking more would make saved images count as
+// damaged, so a rule for new charts belongs in `looks_like_stitch`.
 pub fn is_symbol(symbol: Char) -> Bool {
   not symbol.is_space() and not symbol.is_unsafe_to_print() and unicode.char_width(symbol) > 0
 }
@@ -61,9 +63,16 @@ spec fn is_printable_key(key: Map<Yarn, Text>) -> Bool {
   every yarn, name in key { is_symbol(yarn) and is_yarn_name(name) }
 }
 
+const blank_braille_cell: Char = '\u{2800}'
+
+// Some characters take a column, but show nothing in it.
+fn looks_like_stitch(symbol: Char) -> Bool {
+  not unicode.is_default_ignorable(symbol) and symbol != blank_braille_cell
+}
+
 fn parse_symbol(text: Str) -> Yarn? {
   [symbol] = text.char_list() else return none
-  if is_symbol(symbol) { symbol } else { none }
+  if is_symbol(symbol) and looks_like_stitch(symbol) { symbol } else { none }
 }
 
 // A row can't hold a space, so it's never mistaken for a line of the key.

@@ -317,6 +317,14 @@ test "passes and list show every stored pass, even an empty one" with scenarios 
   })
 }
 
+test "a stored symbol that a chart may not use doesn't spoil the image" with scenarios {
+  with_tool(() => {
+    store_by_hand(["010100010001", "02c2ad", "000000", "80"])
+    expect run_command("draw m hand") == printed("\u{ad}\n")
+    expect run_command("remove m hand") == printed("")
+  })
+}
+
 test "an image that's given in place of a chart is recognized" with scenarios {
   with_image(200, () => {
     expect run_command("draw m") == failed(2, "m: it's an image, and not a chart (see --help)")
