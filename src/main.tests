@@ -30,6 +30,14 @@ test "draw shows a chart, and its repeats" with scenarios {
   })
 }
 
+test "two stitches aren't drawn as one where the repeats join" with scenarios {
+  with_tool(() => {
+    write_file("ends.txt", each("🇴.🇳\n", "🏽.👍\n"))
+    expect run_command("draw ends.txt --across 2")
+      == failed(2, "ends.txt: line 1: stitch 1 isn't a single visible character")
+  })
+}
+
 test "a chart that can't be read is named" with scenarios {
   with_tool(() => {
     write_file("bad.txt", "ab\nabc\n")
