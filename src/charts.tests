@@ -71,6 +71,16 @@ test "of all the characters, none that Unicode calls invisible is a stitch" {
   }
 }
 
+test "no stitch merges with its neighbor, whichever side it's on" {
+  // There's one of each kind of character that Unicode joins others to.
+  neighbors = "a👍가각🇳".char_list()
+  for symbol in accepted_stitches() {
+    for neighbor in neighbors {
+      expect unicode.grapheme_count("{neighbor}{symbol}{neighbor}") == 3
+    }
+  }
+}
+
 test "the characters that charts are drawn with are stitches" {
   (first, last) = each(
     (0x21, 0x7e),        // ASCII
