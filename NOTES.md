@@ -15,7 +15,7 @@
 6. A crash or a second run never leaves half an image, and a damaged image is never drawn or saved over.
 
 ## Other rules
-- A space isn't a stitch, and is refused anywhere in a row. So is an invisible character, such as a soft hyphen or a blank Braille cell, and a symbol made of several code points, such as a flag. Empty lines are ignored.
+- A space isn't a stitch, and is refused anywhere in a row. So is an invisible character, such as a soft hyphen or a blank Braille cell, and a symbol made of several code points, such as a flag. So is a character that could merge with a neighbor, such as half of a flag or a skin tone, even where it stands alone. Empty lines are ignored.
 - A stored symbol only has to take a column, be safe to print and not be a space, so an image may hold one that a chart can't.
 - A chart that has a key has to name every symbol that it uses, which catches typing mistakes. Yarns that it names but doesn't use are dropped.
 - A pattern's name is 1 to 16 of A-Z, a-z, 0-9, `-`, `_` and `.`, and case matters.

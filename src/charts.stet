@@ -65,9 +65,12 @@ spec fn is_printable_key(key: Map<Yarn, Text>) -> Bool {
 
 const blank_braille_cell: Char = '\u{2800}'
 
-// Some characters take a column, but show nothing in it.
+// Some characters take a column, but show nothing in it, or merge with a neighbor.
 fn looks_like_stitch(symbol: Char) -> Bool {
-  not unicode.is_default_ignorable(symbol) and symbol != blank_braille_cell
+  is_blank = unicode.is_default_ignorable(symbol) or symbol == blank_braille_cell
+
+  // Of any two characters that merge, at least one also merges with itself.
+  not is_blank and unicode.grapheme_count("{symbol}{symbol}") == 2
 }
 
 fn parse_symbol(text: Str) -> Yarn? {
