@@ -71,8 +71,19 @@ pub fn encode(memory: Memory) -> List<u8> {
   image
 }
 
+// The directory lists the entry at this position. Unlike `is_written`, this allows any bytes after
+// the zero that ends a name.
+spec fn is_listed(image: [u8], position: Size, entry: Entry) -> Bool {
+  image.slice(12 + 20 * position, 32 + 20 * position) is some(bytes)
+    and bytes.starts_with(entry.name.bytes)
+    and (entry.name.size == 16 or bytes[entry.name.size] == 0)
+    and big_endian(bytes[16..18]) == entry.address
+    and big_endian(bytes[18..20]) == entry.block.size
+    and image.slice(entry.address, entry.end()) == entry.block
+}
+
 fn decode_entry(image: [u8], position: Size) -> Entry? {
-  claim if result is some(entry) { image.slice(entry.address, entry.end()) == entry.block }
+  claim if result is some(entry) { is_listed(image, position, entry) }
   claim every entry: Entry {
     if entry.end() <= memories.max_size and is_written(image, position, entry) { result == entry }
   }
@@ -89,6 +100,11 @@ pub fn decode(image: [u8]) -> Memory {
   claim terminates
   claim if succeeds {
     result.size == image.size and has_header(image, result.entries.size)
+  }
+
+  // A bad directory is never patched up: each pattern is just what the image says it is.
+  claim if succeeds {
+    every position, entry in result.entries { is_listed(image, position, entry) }
   }
 
   claim every memory: Memory {
