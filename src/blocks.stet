@@ -249,6 +249,11 @@ pub fn decode(block: [u8]) -> Pattern {
     }
   }
 
+  // Only a block that's as FORMAT.md says is accepted, with no byte missing or left over.
+  claim if succeeds {
+    any layout: Layout { layout.is_written_as(block) and stores(layout, result) }
+  }
+
   knit_layout(layouts.decode(block))
 }
 

@@ -71,6 +71,21 @@ test "a block from elsewhere may repeat a note, or set the bits past its last ne
   expect from_parts(["020100010001", "0161", "000000", "ff"]).draw() == "aa\n"
 }
 
+test "a block from elsewhere may write a yarn's size in more bytes than it needs" {
+  expect from_parts(["020100010001", "810061", "000000", "c0"]).draw() == "aa\n"
+}
+
+test "a block with no needles, or too many, is malformed even if its size adds up" {
+  width = each(0, 201, 255)
+  expect from_parts([
+    width.hex(2),
+    "0100010001",
+    "0161",
+    "000000",
+    "ff".repeat(width.ceil_div(8)),
+  ]) fails Malformed {}
+}
+
 test "a block from elsewhere is malformed if its passes or yarns make no sense" {
   no_passes: List<Text> = ["020100000000", "0161"]
   ends_with_empty_pass: List<Text> = ["020100010002", "0161", "000000", "c000"]

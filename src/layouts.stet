@@ -22,8 +22,10 @@ pub data Layout { width: Width, yarns: List<ListedYarn>, notes: List<Note>, bits
 
 pub data Malformed {}
 
+spec fn yarn_text(yarn: ListedYarn) -> List<u8> { utf8_of(Int(yarn.symbol)) + yarn.name.bytes }
+
 spec fn yarn_bytes(yarn: ListedYarn) -> List<u8> {
-  text = utf8_of(Int(yarn.symbol)) + yarn.name.bytes
+  text = yarn_text(yarn)
   leb128.encoding(text.size) + text
 }
 
@@ -37,6 +39,29 @@ pub spec fn Layout.bytes(self) -> List<u8> {
     + @yarns.flat_map(yarn_bytes)
     + @notes.flat_map(note_bytes)
     + @bits.flat_map(pass => pass)
+}
+
+// What follows the yarn, or none if the bytes don't start with it.
+spec fn after_yarn(bytes: [u8], yarn: ListedYarn) -> [u8]? {
+  start = leb128.end(bytes, 0)
+  end = start + Int(leb128.first(bytes))
+  if start > 0 and bytes.slice(start, end) == yarn_text(yarn) { bytes[end..] } else { none }
+}
+
+spec fn after_yarns(bytes: [u8], yarns: [ListedYarn]) -> [u8]? {
+  last = yarns.last() else return bytes
+  after_yarn(try after_yarns(bytes, yarns[..yarns.size - 1]), last)
+}
+
+// The block is `@bytes()`, except that a yarn's size may take more bytes than it needs.
+pub spec fn Layout.is_written_as(self, block: [u8]) -> Bool {
+  block.size >= 6
+    and block[0] == @width
+    and block[1] == @yarns.size
+    and big_endian(block[2..4]) == @notes.size
+    and big_endian(block[4..6]) == @bits.size
+    and after_yarns(block[6..], @yarns)
+      == @notes.flat_map(note_bytes) + @bits.flat_map(pass => pass)
 }
 
 pub fn encode(layout: Layout) -> Block {
@@ -68,9 +93,16 @@ proof fn symbol_reads_back(symbol: Yarn, bytes: [u8]) {
   claim bytes.decode_char(0) is some((found, _)) and found == symbol
 }
 
+proof fn symbol_was_written(bytes: [u8]) {
+  require bytes.size <= 1 << 48
+  claim if bytes.decode_char(0) is some((symbol, size)) { bytes[..size] == utf8_of(Int(symbol)) }
+}
+
 // Each reader claims that if a value's bytes come next, it returns that value and moves past them.
+// It also claims the converse: whatever it returns is just what it moved past.
 
 fn read_yarn(edit input: Cursor) -> ListedYarn {
+  claim if succeeds { after_yarn(old input.rest, result) == input.rest }
   claim every yarn: ListedYarn {
     if (old input.rest).starts_with(yarn_bytes(yarn)) {
       succeeds and result == yarn and old input.rest == yarn_bytes(yarn) + input.rest
@@ -84,11 +116,16 @@ fn read_yarn(edit input: Cursor) -> ListedYarn {
     symbol_reads_back(first, bytes)
   }
 
+  proof symbol_was_written(bytes)
   (symbol, symbol_size) = bytes.decode_char(0) else fail Malformed {}
   ListedYarn { symbol, name: bytes[symbol_size..].utf8() else fail Malformed {} }
 }
 
 fn read_yarns(edit input: Cursor, count: Size) -> List<ListedYarn> {
+  claim if succeeds {
+    result.size == count and after_yarns(old input.rest, result) == input.rest
+  }
+
   claim every yarns: List<ListedYarn> {
     if yarns.size == count and (old input.rest).starts_with(yarns.flat_map(yarn_bytes)) {
       succeeds and result == yarns and old input.rest == yarns.flat_map(yarn_bytes) + input.rest
@@ -97,6 +134,7 @@ fn read_yarns(edit input: Cursor, count: Size) -> List<ListedYarn> {
 
   var found = List<ListedYarn>()
   for at in 0..count {
+    invariant found.size == at and after_yarns(old input.rest, found) == input.rest
     invariant every yarns: List<ListedYarn> {
       if yarns.size == count and (old input.rest).starts_with(yarns.flat_map(yarn_bytes)) {
         found == yarns[..at] and old input.rest == yarns[..at].flat_map(yarn_bytes) + input.rest
@@ -110,6 +148,10 @@ fn read_yarns(edit input: Cursor, count: Size) -> List<ListedYarn> {
 }
 
 fn read_notes(edit input: Cursor, count: Size) -> List<Note> {
+  claim if succeeds {
+    result.size == count and old input.rest == result.flat_map(note_bytes) + input.rest
+  }
+
   claim every notes: List<Note> {
     if notes.size == count and (old input.rest).starts_with(notes.flat_map(note_bytes)) {
       succeeds and result == notes and old input.rest == notes.flat_map(note_bytes) + input.rest
@@ -118,6 +160,7 @@ fn read_notes(edit input: Cursor, count: Size) -> List<Note> {
 
   var found = List<Note>()
   for at in 0..count {
+    invariant found.size == at and old input.rest == found.flat_map(note_bytes) + input.rest
     invariant every notes: List<Note> {
       if notes.size == count and (old input.rest).starts_with(notes.flat_map(note_bytes)) {
         found == notes[..at] and old input.rest == notes[..at].flat_map(note_bytes) + input.rest
@@ -131,6 +174,10 @@ fn read_notes(edit input: Cursor, count: Size) -> List<Note> {
 }
 
 fn read_bits(edit input: Cursor, count: Size, size: Size) -> List<List<u8>> {
+  claim if succeeds {
+    result.size == count and old input.rest == result.flat_map(pass => pass) + input.rest
+  }
+
   claim every bits: List<List<u8>> {
     if bits.size == count
         and bits.all(pass => pass.size == size)
@@ -141,6 +188,7 @@ fn read_bits(edit input: Cursor, count: Size, size: Size) -> List<List<u8>> {
 
   var found = List<List<u8>>()
   for at in 0..count {
+    invariant found.size == at and old input.rest == found.flat_map(pass => pass) + input.rest
     invariant every bits: List<List<u8>> {
       if bits.size == count
           and bits.all(pass => pass.size == size)
@@ -156,6 +204,7 @@ fn read_bits(edit input: Cursor, count: Size, size: Size) -> List<List<u8>> {
 }
 
 fn read_layout(block: [u8]) -> Layout {
+  claim if succeeds { result.is_written_as(block) }
   claim every layout: Layout {
     if block == layout.bytes() { succeeds and result == layout }
   }
@@ -173,6 +222,7 @@ fn read_layout(block: [u8]) -> Layout {
 }
 
 pub fn decode(block: [u8]) -> Layout {
+  claim if succeeds { result.is_written_as(block) }
   claim every layout: Layout {
     if block == layout.bytes() { succeeds and result == layout }
   }
