@@ -2,7 +2,7 @@
 import io
 import ./blocks
 import ./images
-import ./memories { Memory, MemorySize }
+import ./memories { Block, Memory, MemorySize, Name }
 
 // One malformed block makes the whole image suspect, whichever pattern was asked for.
 fn checked_decode(image: [u8]) -> Memory {
@@ -25,7 +25,11 @@ fn checked_encode(memory: Memory) -> List<u8> {
   image
 }
 
-pub fn create(path: Path, size: MemorySize) { io.save_new(path, checked_encode(Memory(size))) }
+pub fn create(path: Path, size: MemorySize) {
+  claim never uses files except [io.save_new]
+
+  io.save_new(path, checked_encode(Memory(size)))
+}
 
 pub fn load(path: Path) -> Memory {
   claim if succeeds {
@@ -35,17 +39,50 @@ pub fn load(path: Path) -> Memory {
   checked_decode(io.read(path, max_bytes: memories.max_size))
 }
 
-// If `apply` fails, the file is left as it was.
-pub fn change<E>(path: Path, apply: readonly fn(edit Memory) fails E) {
-  claim never uses files except [io.update, apply]
+pub type Change = add(Block) | remove
+
+fn changed(image: [u8], name: Name, wanted: Change) -> List<u8> {
+  // A damaged image is never saved over.
+  claim if succeeds { checked_decode(image) succeeds }
+
+  // A change to a sound image is refused only for its name, or for lack of room.
+  claim if checked_decode(image) returns was {
+    fails == match wanted {
+      :add(block) => was.has(name) or 20 + block.size > was.free()
+      :remove => not was.has(name)
+    }
+  }
+
+  // The named pattern is added or removed, and no other is lost, altered or made up.
+  claim if succeeds and images.decode(image) returns was {
+    images.decode(result) returns now
+      and now.size == was.size
+      and match wanted {
+        :add(block) => now.holds(name, block) and not was.has(name)
+        :remove => not now.has(name)
+      }
+      and (every entry in was.entries { entry.name == name or now.holds(entry.name, entry.block) })
+      and every entry in now.entries { entry.name == name or was.holds(entry.name, entry.block) }
+  }
+
+  var memory = checked_decode(image)
+  match wanted {
+    :add(block) => memory.add(name, block)
+    :remove => memory.remove(name)
+  }
+
+  checked_encode(memory)
+}
+
+// If the change is refused, the file is left as it was.
+pub fn change(path: Path, name: Name, wanted: Change) {
+  claim never uses files except [io.update]
 
   io.update(path, max_bytes: memories.max_size, contents => {
-    // A damaged image is never saved over.
-    claim if succeeds { contents is some(found) and checked_decode(found) succeeds }
+    claim if succeeds {
+      contents is some(image) and changed(image, name, wanted) returns saved and result == saved
+    }
 
-    image = contents else fail io.error(path, :missing)
-    var memory = checked_decode(image)
-    apply(edit memory)
-    checked_encode(memory)
+    changed(contents else fail io.error(path, :missing), name, wanted)
   })
 }

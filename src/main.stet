@@ -92,9 +92,7 @@ fn add_pattern(image: Path, name: Name, chart: Chart, max_float: Size) {
     panic("the packed pattern doesn't match its chart, so it wasn't stored")
   }
 
-  image_files.change(image, (edit memory) => {
-    memory.add(name, block) catch refusal { fail refused(name, refusal) }
-  })
+  image_files.change(image, name, :add(block)) catch Refusal(why) { fail refused(name, why) }
 
   if not floats.longer_than(chart, max_float).is_empty() {
     io.print_error(
@@ -104,9 +102,7 @@ fn add_pattern(image: Path, name: Name, chart: Chart, max_float: Size) {
 }
 
 fn remove_pattern(image: Path, name: Name) {
-  image_files.change(image, (edit memory) => {
-    memory.remove(name) catch refusal { fail refused(name, refusal) }
-  })
+  image_files.change(image, name, :remove) catch Refusal(why) { fail refused(name, why) }
 }
 
 fn check_floats(chart: Chart, limit: Size) -> u8 {
