@@ -42,9 +42,17 @@ spec fn is_float(chart: Chart, float: Float) -> Bool {
     and skips(chart.rows[float.row], float.after, float.length)
 }
 
+// No stitch's float is listed twice, so the size of the list is the number of floats.
+spec fn are_in_order(floats: [Float]) -> Bool {
+  every at, float in floats {
+    every earlier in floats[..at] { (earlier.row, earlier.after) < (float.row, float.after) }
+  }
+}
+
 // Returns the floats that start in one repeat, from the bottom row up and from left to right.
 pub fn find(chart: Chart) -> List<Float> {
   claim every float: Float { result.has(float) == is_float(chart, float) }
+  claim are_in_order(result)
 
   var floats = List<Float>()
   for row, stitches in chart.rows {
@@ -65,6 +73,8 @@ pub fn longer_than(chart: Chart, limit: Size) -> List<Float> {
   claim every float: Float {
     result.has(float) == (is_float(chart, float) and float.length > limit)
   }
+
+  claim are_in_order(result)
 
   find(chart).filter(float => float.length > limit)
 }

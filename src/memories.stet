@@ -123,6 +123,15 @@ fn Memory.gather(edit self) {
 
 pub fn Memory.add(edit self, name: Name, block: Block) {
   claim fails == ((old self).has(name) or entry_size + block.size > (old self).free())
+  claim if fails Refusal(why) {
+    match why {
+      :name_taken => (old self).has(name)
+      :no_room(needed, free) =>
+        needed == entry_size + block.size and free == (old self).free() and needed > free
+      :not_stored => false
+    }
+  }
+
   claim if fails { identical(self, old self) }
   claim if succeeds {
     @holds(name, block) and @entries.size == (old @entries).size + 1
