@@ -75,9 +75,12 @@ fn pack(needles: [Bool]) -> List<u8> {
   claim result.size == needles.size.ceil_div(8)
   claim every needle in 0..needles.size { is_selected(result, needle) == needles[needle] }
 
+  // No needle is knitted past the pattern's edge.
+  claim every needle in needles.size..8 * result.size { not is_selected(result, needle) }
+
   var bits = List.filled(needles.size.ceil_div(8), u8(0))
   for at, is_on in needles {
-    invariant every needle in 0..needles.size {
+    invariant every needle in 0..8 * bits.size {
       is_selected(bits, needle) == (needle < at and needles[needle])
     }
 
@@ -101,6 +104,11 @@ fn notes_for(sequence: [Pass], yarns: [ListedYarn]) -> List<Note> {
   claim if sequence.size > 0 { are_in_order(result, sequence.size) }
   claim every note in result { note.yarn < yarns.size }
   claim every at, pass in sequence { threaded_for(at, result, yarns) == pass.yarn }
+
+  // No memory goes on a note for the yarn that's already threaded.
+  claim every note in result {
+    note.pass == 0 or sequence[note.pass - 1].yarn != sequence[note.pass].yarn
+  }
 
   var notes = List<Note>()
   for at, pass in sequence {

@@ -52,13 +52,24 @@ spec fn is_image_of(image: [u8], memory: Memory) -> Bool {
     and every position, entry in memory.entries { is_written(image, position, entry) }
 }
 
-// Free space is written as zeros, so nothing is left of a pattern that was removed.
+spec fn is_in_block(entries: [Entry], at: Int) -> Bool {
+  any entry in entries { entry.address <= at < entry.end() }
+}
+
 pub fn encode(memory: Memory) -> List<u8> {
   claim is_image_of(result, memory)
+
+  // Free space is written as zeros, so nothing is left of a pattern that was removed.
+  claim every at in directory_end(memory.entries.size)..memory.size {
+    is_in_block(memory.entries, at) or result[at] == 0
+  }
 
   var image = List.filled(memory.size, u8(0))
   for position, entry in memory.entries {
     invariant every done in 0..position { is_written(image, done, memory.entries[done]) }
+    invariant every at in directory_end(memory.entries.size)..memory.size {
+      is_in_block(memory.entries, at) or image[at] == 0
+    }
 
     image[directory_end(position)..directory_end(position + 1)].copy_from(encode_entry(entry))
     image[entry.address..entry.end()].copy_from(entry.block)
