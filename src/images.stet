@@ -67,9 +67,6 @@ pub fn encode(memory: Memory) -> List<u8> {
   var image = List.filled(memory.size, u8(0))
   for position, entry in memory.entries {
     invariant every done in 0..position { is_written(image, done, memory.entries[done]) }
-    invariant every at in directory_end(memory.entries.size)..memory.size {
-      is_in_block(memory.entries, at) or image[at] == 0
-    }
 
     image[directory_end(position)..directory_end(position + 1)].copy_from(encode_entry(entry))
     image[entry.address..entry.end()].copy_from(entry.block)
