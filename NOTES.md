@@ -4,7 +4,11 @@
 - **What are the machine's sizes?** The spec invents the machine but gives no numbers. Here it has 200 needles, 2,048 bytes of memory unless `new` is told otherwise, and 16-bit addresses.
 - **Should a long float keep a pattern out of the machine?** The spec says only that floats are reported, so `add` warns and stores the pattern. A float is long if it passes more than 5 stitches, unless `--max-float` says otherwise.
 - **Is a yarn that rests for some rows a float?** Here it isn't. It waits at the edge, and isn't behind any stitches, so only the side-to-side join is measured.
-- **Is an image damaged if its checksum is right, but its unused bits aren't zeros?** Here it isn't. Free space, the bytes after a name's first zero and the bits past a pass's last needle are ignored, and the next change writes the first two as zeros.
+- **Is an image damaged if its checksum is right, but its unused bits aren't zeros?** Here it isn't. Free space, the bytes after a name's first zero and the bits past a pass's last needle are ignored, and the next change writes the first two as zeros. Refusing it would hold to FORMAT.md's zeros, but put all its patterns out of reach.
+- **May an image from elsewhere split a row's yarn among several passes, or have an empty pass?** Here it may, and `floats` still measures the fabric's colors, as the spec defines them. So if `abababab` has its `a` knitted as 10000000 and 00101010, the longest float is given as 1, though the first pass carries its yarn behind 7 stitches. It could measure each pass, or refuse such a pattern. `add` never writes one.
+- **Are two symbols with the same name one yarn?** Here they aren't, so `a = red` and `b = red` get separate passes, and each floats behind the other. The key could be refused, or the two merged.
+- **Is `#=red` a row or a line of the key?** Here it's a row, since `=` and letters are stitches. That's usually refused for its width, but in a chart that's 5 wide and has no other key it's knitted. Ruling that out would mean giving up `=` as a stitch.
+- **Does every stored pattern have to draw as a chart that `add` accepts?** Here one from elsewhere needn't. FORMAT.md lets it name only some of its yarns, and a chart's key has to name them all. Either rule could give way.
 
 ## Rules that must always hold
 1. Every stitch in a row is knitted by exactly one pass, in its charted color.

@@ -143,7 +143,8 @@ pub fn parse(text: Str) -> Chart {
   Chart { width, rows: rows.reversed(), key }
 }
 
-// Returns text that `parse` reads, with the pattern repeated from side to side.
+// Returns the chart's text, with the pattern repeated from side to side. `parse` reads it back if
+// the chart came from there, and the repeats fit the needles.
 pub fn Chart.draw(self, repeats: Size = 1) -> Text {
   var text = ""
   for yarn, name in @key { text.add("{yarn} = {name}\n") }
