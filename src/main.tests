@@ -160,6 +160,29 @@ test "an invisible character isn't knitted as a stitch" with scenarios {
   })
 }
 
+fn expect_bad_chart(text: Str, message: Str) {
+  write_file("c.txt", text)
+  for command in ["passes", "draw", "floats", "add m c"] {
+    expect_unchanged("{command} c.txt", failed(2, "c.txt: {message}"))
+  }
+}
+
+test "a key that's typed without spaces isn't knitted" with scenarios {
+  reason = "'=' has to be in the key to be a stitch, and a line of the key looks like \"# = navy\""
+  with_image(200, () => {
+    expect_bad_chart("#=black\n.=white\n\n#..#..#\n.##.##.\n", "line 1: {reason}")
+    expect_bad_chart("#..#..#.\n.##.##..\n\n#=red\n.=cream\n", "line 4: {reason}")
+  })
+}
+
+test "= is a stitch where the key names it" with scenarios {
+  text = "= = navy\n. = white\n\n.=.=\n=.=.\n"
+  with_tool(() => {
+    write_file("c.txt", text)
+    expect run_command("draw c.txt") == printed(text)
+  })
+}
+
 test "a chart with more yarns than a block can count is refused" with scenarios {
   with_image(65_535, () => {
     symbols = List.filled_by(256, at => Char.of(u32(0x100 + at)) else panic("these are letters"))
