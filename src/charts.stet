@@ -114,6 +114,11 @@ fn parse_row(line: Str, key: Map<Yarn, Text>, expected_width: Int?) -> List<Yarn
 pub fn parse(text: Str) -> Chart {
   claim if succeeds { result.is_printable() }
 
+  // A mistyped line of the key isn't knitted, since "=" is only a stitch if the key names it.
+  claim if succeeds and not result.key.has('=') {
+    every row in result.rows { not row.has('=') }
+  }
+
   lines = text.lines()
   var key = Map<Yarn, Text>()
   for index, line in lines {
