@@ -16,6 +16,8 @@ A chart is UTF-8 text with one visible character for each stitch, up to 200 in a
     ...###....
     ....#.....
 
+A line of the key needs a space on each side of its `=`. `=` is a stitch only where the key names it, as in `= = navy`, so a chart with no key is refused if it has a line such as `#=red`.
+
 ## Commands
 | Command | What it does |
 |-|-|

@@ -21,6 +21,7 @@ pub type Mistake =
   | bad_key
   | named_twice(Yarn)
   | not_in_key(Yarn)
+  | equals_without_key
 
 pub data NoRows {}
 
@@ -33,6 +34,8 @@ pub BadLine is Shown {
       :bad_key => "a line of the key should look like \"# = navy\""
       :named_twice(yarn) => "'{yarn}' is already in the key"
       :not_in_key(yarn) => "'{yarn}' isn't in the key"
+      :equals_without_key =>
+        "'=' has to be in the key to be a stitch, and a line of the key looks like \"# = navy\""
     }
 
     "line {@line_number}: {reason}"
@@ -97,10 +100,16 @@ fn parse_row(line: Str, key: Map<Yarn, Text>, expected_width: Int?) -> List<Yarn
     every yarn in result { is_symbol(yarn) }
   }
 
-  var row = List<Yarn>()
+  claim if succeeds and result.has('=') { key.has('=') }
 
   // Going by graphemes keeps what looks like one stitch from being counted as several.
-  for symbol in unicode.graphemes(line) {
+  symbols = unicode.graphemes(line).list()
+
+  // It's probably a mistyped line of the key, so any complaint about it as a row would mislead.
+  if key.is_empty() and symbols.has("=") { fail Mistake.equals_without_key }
+
+  var row = List<Yarn>()
+  for symbol in symbols {
     yarn = parse_symbol(symbol) else fail Mistake.not_a_stitch(row.size + 1)
     if not key.is_empty() and not key.has(yarn) { fail Mistake.not_in_key(yarn) }
     row.push(yarn)
@@ -134,6 +143,8 @@ pub fn parse(text: Str) -> Chart {
       every yarn in done { is_symbol(yarn) }
     }
 
+    invariant key.has('=') or every done in rows { not done.has('=') }
+
     if line.is_empty() or is_key_line(line) { continue }
     row = parse_row(line, key, rows.first()?.size) catch mistake {
       fail BadLine { line_number: index + 1, mistake }
@@ -144,6 +155,10 @@ pub fn parse(text: Str) -> Chart {
 
   width = rows.first()?.size else fail NoRows {}
   used = Set.of(rows.flatten())
+  prove every row in rows {
+    if row.has('=') { used.has('=') }
+  }
+
   key.retain((yarn, _) => used.has(yarn))
   Chart { width, rows: rows.reversed(), key }
 }

@@ -27,7 +27,7 @@ test "a chart is a rectangle that fits the needle bed" {
 }
 
 test "a stitch is a single visible character" {
-  odd = each(" ", "\t", "\u{a0}", "\u{1b}", "\u{200b}", "e\u{301}", "🇳🇴")
+  odd = each(" ", "\t", "\u{a0}", "\u{1b}", "\u{200b}", "e\u{301}", "=\u{338}", "🇳🇴")
   expect refusal("a{odd}") == "line 1: stitch 2 isn't a single visible character"
 }
 
@@ -40,6 +40,20 @@ test "a key names every yarn once" {
   expect refusal("o = red\no = rust\no") == "line 2: 'o' is already in the key"
   expect refusal(each("oo = red", "o = ", " = red", "o = r\u{1b}d"))
     == "line 1: a line of the key should look like \"# = navy\""
+}
+
+test "with no key, a line that has = is refused for that, whatever else is wrong with it" {
+  line = each("=", "a=b", "#=red", "# =red", "#= red", "#=dark red", "#\t=\tred", "=".repeat(201))
+  expect parse("abc\n\n{line}\nab") fails BadLine { line_number: 3, mistake: :equals_without_key }
+}
+
+test "a mistake on an earlier line is reported before an =" {
+  expect refusal("abc\nab\n#=red") == "line 2: the row is 2 wide, but those above are 3 wide"
+  expect refusal("a c\n#=red") == "line 1: stitch 2 isn't a single visible character"
+}
+
+test "with a key, = has to be named like any other symbol" {
+  expect refusal("# = red\n#=") == "line 2: '=' isn't in the key"
 }
 
 test "spaces of any kind are trimmed from a yarn's name" {
@@ -57,7 +71,10 @@ fn characters(first: Int, last: Int) -> List<Char> {
   List.filled_by(last - first + 1, at => u32(first + at)).filter_map(code => Char.of(code))
 }
 
-fn is_accepted(symbol: Char) -> Bool { refusal("{symbol}") == "accepted" }
+fn is_accepted(symbol: Char) -> Bool {
+  key = if symbol == '=' { "= = navy\n" } else { "" }
+  refusal("{key}{symbol}") == "accepted"
+}
 
 fn accepted_stitches() -> List<Char> { characters(0, 0x10_ffff).filter(is_accepted) }
 
@@ -101,7 +118,7 @@ test "a drawing reads back as the same chart" (sample: Sample) {
 }
 
 test "a wide drawing reads back, with its key in order" (sample: WideSample) {
-  chart = sample.chart()
+  chart = sample.readable_chart()
   read_back = parse(chart.draw())
   expect read_back == chart
   expect read_back.key.keys() == chart.key.keys()

@@ -356,6 +356,17 @@ test "a stored symbol that a chart may not use doesn't spoil the image" with sce
   })
 }
 
+test "a stored pattern may have = as a stitch with no key" with scenarios {
+  with_tool(() => {
+    store_by_hand(["080200020002", "013d012e", "000000000101", "807f"])
+    expect run_command("draw m hand") == printed("=.......\n")
+    expect run_command("floats m hand --max-float 7")
+      == printed("0 floats longer than 7 stitches (the longest is 7)\n")
+    expect_passes_shown(knit_image()[0])
+    expect_listed(knit_image())
+  })
+}
+
 test "an image that's given in place of a chart is recognized" with scenarios {
   with_image(200, () => {
     expect run_command("draw m") == failed(2, "m: it's an image, and not a chart (see --help)")
@@ -395,7 +406,7 @@ fn expect_passes_shown(knitted: Knitted) {
 
 test "the machine knits what was charted, and the commands show what it does" (sample: WideSample)
     with scenarios {
-  text = sample.chart().draw()
+  text = sample.readable_chart().draw()
   with_image(65_535, () => {
     write_file("wide.txt", text)
     expect run_command("add m wide wide.txt --max-float 199") == printed("")

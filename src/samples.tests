@@ -57,3 +57,9 @@ pub fn WideSample.chart(self) -> Chart {
 
   Chart { width: @width, rows: stitches.chunks(@width).map(row => copy row), key }
 }
+
+// An image can hold any `chart()`. This mends its key where a chart's text has to meet more rules.
+pub fn WideSample.readable_chart(self) -> Chart {
+  needs_key = @chart().rows.any(row => row.has('='))
+  WideSample { ..self, has_key: @has_key or needs_key }.chart()
+}
