@@ -183,6 +183,18 @@ test "= is a stitch where the key names it" with scenarios {
   })
 }
 
+test "one color isn't knitted as two yarns" with scenarios {
+  text = "a = red\nb = red\n. = cream\n\na.b.b.b.\n"
+  with_image(200, () => expect_bad_chart(text, "line 2: 'a' and 'b' are both named \"red\""))
+}
+
+test "a name doesn't clash with an unused symbol's, or with one in another case" with scenarios {
+  with_tool(() => {
+    write_file("c.txt", "a = red\nb = red\nc = Red\n. = cream\n\na.c.\n")
+    expect run_command("draw c.txt") == printed("a = red\nc = Red\n. = cream\n\na.c.\n")
+  })
+}
+
 test "a chart with more yarns than a block can count is refused" with scenarios {
   with_image(65_535, () => {
     symbols = List.filled_by(256, at => Char.of(u32(0x100 + at)) else panic("these are letters"))
