@@ -66,6 +66,12 @@ spec fn is_printable_key(key: Map<Yarn, Text>) -> Bool {
   every yarn, name in key { is_symbol(yarn) and is_yarn_name(name) }
 }
 
+spec fn has_distinct_names(key: Map<Yarn, Text>) -> Bool {
+  every yarn, name in key {
+    every other, other_name in key { other == yarn or other_name != name }
+  }
+}
+
 const blank_braille_cell: Char = '\u{2800}'
 
 // Some characters take a column, but show nothing in it, or merge with a neighbor.
@@ -127,6 +133,9 @@ pub fn parse(text: Str) -> Chart {
   claim if succeeds and not result.key.has('=') {
     every row in result.rows { not row.has('=') }
   }
+
+  // No color is knitted as two yarns.
+  claim if succeeds { has_distinct_names(result.key) }
 
   lines = text.lines()
   var key = Map<Yarn, Text>()

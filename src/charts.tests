@@ -60,6 +60,29 @@ test "spaces of any kind are trimmed from a yarn's name" {
   expect parse("o = \u{a0}red\u{3000}\no").draw() == "o = red\n\no\n"
 }
 
+type NameChoice = Int where 0 <= it < 3
+data KeyLine { name: NameChoice, is_padded: Bool, is_used: Bool }
+type KeyLines = List<KeyLine> where it.size <= 10
+
+test "a key is refused just when two used symbols share a name, at the first repeat" (
+  lines: KeyLines,
+) {
+  names = ["red", "Red", "red 2"]
+  var key = ". = cream\n", row = ".", clashes = List<Text>()
+
+  // Each line's symbol is its position. The row has them in the opposite order.
+  for at, line in lines {
+    padding = if line.is_padded { "\u{a0} " } else { "" }
+    key.add("{at} = {padding}{names[line.name]}{padding}\n")
+    if not line.is_used { continue }
+    row.insert(0, "{at}")
+    first = lines[..at].find_where(other => other.is_used and other.name == line.name) else continue
+    clashes.push("line {at + 4}: '{first}' and '{at}' are both named \"{names[line.name]}\"")
+  }
+
+  expect refusal("{row}\n\n{key}") == (clashes.first() else "accepted")
+}
+
 test "no symbol can control the terminal" {
   for code in 0..0x11_0000 {
     symbol = Char.of(u32(code)) else continue
