@@ -6,7 +6,6 @@
 - **Is a yarn that rests for some rows a float?** Here it isn't. It waits at the edge, and isn't behind any stitches, so only the side-to-side join is measured.
 - **Is an image damaged if its checksum is right, but its unused bits aren't zeros?** Here it isn't. Free space, the bytes after a name's first zero and the bits past a pass's last needle are ignored, and the next change writes the first two as zeros. Refusing it would hold to FORMAT.md's zeros, but put all its patterns out of reach.
 - **May an image from elsewhere split a row's yarn among several passes, or have an empty pass?** Here it may, and `floats` still measures the fabric's colors, as the spec defines them. So if `abababab` has its `a` knitted as 10000000 and 00101010, the longest float is given as 1, though the first pass carries its yarn behind 7 stitches. It could measure each pass, or refuse such a pattern. `add` never writes one.
-- **Are two symbols with the same name one yarn?** Here they aren't, so `a = red` and `b = red` get separate passes, and each floats behind the other. The key could be refused, or the two merged.
 - **Does every stored pattern have to draw as a chart that `add` accepts?** Here one from elsewhere needn't. FORMAT.md lets it name only some of its yarns, and a chart's key has to name them all. Either rule could give way.
 
 ## Rules that must always hold
@@ -22,6 +21,7 @@
 - A stored symbol only has to take a column, be safe to print and not be a space, so an image may hold one that a chart can't.
 - A chart that has a key has to name every symbol that it uses, which catches typing mistakes. Yarns that it names but doesn't use are dropped.
 - In a chart with no key, a line that has `=` is refused for that, in place of any complaint about its width or its other characters, such as the space in `# =red`. A mistake on an earlier line is reported first.
+- A shared name is reported only if the chart has no other mistake. The message gives the first line of the key that repeats a used symbol's name for another used symbol, both symbols and the name.
 - A pattern's name is 1 to 16 of A-Z, a-z, 0-9, `-`, `_` and `.`, and case matters.
 - Nothing is replaced: `add` refuses a name that's taken, and `new` a file that exists.
 - A stored pattern has at most 255 yarns, since the image counts them in a byte. Their names take memory too.

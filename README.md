@@ -18,6 +18,8 @@ A chart is UTF-8 text with one visible character for each stitch, up to 200 in a
 
 A line of the key needs a space on each side of its `=`. `=` is a stitch only where the key names it, as in `= = navy`, so a chart with no key is refused if it has a line such as `#=red`.
 
+A chart is also refused if two symbols that its rows use have the same name. Names are trimmed and then compared exactly, so `red`, `Red` and `red 2` all differ.
+
 ## Commands
 | Command | What it does |
 |-|-|

@@ -22,6 +22,7 @@ pub type Mistake =
   | named_twice(Yarn)
   | not_in_key(Yarn)
   | equals_without_key
+  | shared_name(first: Yarn, second: Yarn, name: Text)
 
 pub data NoRows {}
 
@@ -36,6 +37,7 @@ pub BadLine is Shown {
       :not_in_key(yarn) => "'{yarn}' isn't in the key"
       :equals_without_key =>
         "'=' has to be in the key to be a stitch, and a line of the key looks like \"# = navy\""
+      :shared_name(first, second, name) => "'{first}' and '{second}' are both named \"{name}\""
     }
 
     "line {@line_number}: {reason}"
@@ -90,7 +92,8 @@ fn parse_symbol(text: Str) -> Yarn? {
 // A row can't hold a space, so it's never mistaken for a line of the key.
 fn is_key_line(line: Str) -> Bool { line.contains(" = ") }
 
-fn add_to_key(edit key: Map<Yarn, Text>, line: Str) {
+// Returns the yarn that the line names.
+fn add_to_key(edit key: Map<Yarn, Text>, line: Str) -> Yarn {
   claim if is_printable_key(old key) { is_printable_key(key) }
 
   (symbol, some(rest)) = line.cut_text(" = ") else fail Mistake.bad_key
@@ -99,6 +102,23 @@ fn add_to_key(edit key: Map<Yarn, Text>, line: Str) {
   if not is_yarn_name(name) { fail Mistake.bad_key }
   if key.has(yarn) { fail Mistake.named_twice(yarn) }
   key[yarn] = name
+  yarn
+}
+
+// The key is in the order of its lines, so this fails at the first that repeats a name.
+fn check_names(key: Map<Yarn, Text>, line_numbers: Map<Yarn, Int>) {
+  claim succeeds == has_distinct_names(key)
+
+  var by_name = Map<Text, Yarn>()
+  for yarn, name in key {
+    invariant every taken, owner in by_name { key.get(owner) == taken and not _rest.has(owner) }
+
+    if by_name.get(name) is some(first) {
+      fail BadLine { line_number: line_numbers[yarn], mistake: :shared_name(first, yarn, name) }
+    }
+
+    by_name[name] = yarn
+  }
 }
 
 fn parse_row(line: Str, key: Map<Yarn, Text>, expected_width: Int?) -> List<Yarn> {
@@ -138,12 +158,14 @@ pub fn parse(text: Str) -> Chart {
   claim if succeeds { has_distinct_names(result.key) }
 
   lines = text.lines()
-  var key = Map<Yarn, Text>()
+  var key = Map<Yarn, Text>(), key_line_numbers = Map<Yarn, Int>()
   for index, line in lines {
     invariant is_printable_key(key)
 
     if not is_key_line(line) { continue }
-    add_to_key(edit key, line) catch mistake { fail BadLine { line_number: index + 1, mistake } }
+    line_number = index + 1
+    yarn = add_to_key(edit key, line) catch mistake { fail BadLine { line_number, mistake } }
+    key_line_numbers[yarn] = line_number
   }
 
   var rows = List<List<Yarn>>()
@@ -169,6 +191,7 @@ pub fn parse(text: Str) -> Chart {
   }
 
   key.retain((yarn, _) => used.has(yarn))
+  check_names(key, key_line_numbers)
   Chart { width, rows: rows.reversed(), key }
 }
 

@@ -83,6 +83,12 @@ test "a key is refused just when two used symbols share a name, at the first rep
   expect refusal("{row}\n\n{key}") == (clashes.first() else "accepted")
 }
 
+test "any other mistake is reported before a shared name, even on a later line" {
+  line = each("a", "a b", "ac", "a=", "a".repeat(201), "cc = tan", "a = tan")
+  reason = refusal("a = red\nb = red\nab\n{line}")
+  expect reason.starts_with("line 4: ") and reason == refusal("a = red\nb = rust\nab\n{line}")
+}
+
 test "no symbol can control the terminal" {
   for code in 0..0x11_0000 {
     symbol = Char.of(u32(code)) else continue

@@ -379,6 +379,22 @@ test "a stored pattern may have = as a stitch with no key" with scenarios {
   })
 }
 
+test "a stored pattern may give two yarns one name, and they're measured apart" with scenarios {
+  with_tool(() => {
+    store_by_hand(["080200020002", "04617265640462726564", "000000000101", "807f"])
+    expect run_command("draw m hand") == printed("a = red\nb = red\n\nabbbbbbb\n")
+    listing = """
+      row  yarn     length  behind needles
+        1  a (red)       7  2-8, across the join
+      1 float longer than 5 stitches (the longest is 7)
+
+      """
+    expect run_command("floats m hand") == CommandResult { exit_code: 1, stdout: listing }
+    expect_passes_shown(knit_image()[0])
+    expect_listed(knit_image())
+  })
+}
+
 test "an image that's given in place of a chart is recognized" with scenarios {
   with_image(200, () => {
     expect run_command("draw m") == failed(2, "m: it's an image, and not a chart (see --help)")

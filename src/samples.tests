@@ -61,5 +61,6 @@ pub fn WideSample.chart(self) -> Chart {
 // An image can hold any `chart()`. This mends its key where a chart's text has to meet more rules.
 pub fn WideSample.readable_chart(self) -> Chart {
   needs_key = @chart().rows.any(row => row.has('='))
-  WideSample { ..self, has_key: @has_key or needs_key }.chart()
+  chart = WideSample { ..self, has_key: @has_key or needs_key }.chart()
+  Chart { ..chart, key: Map.of_pairs(chart.key.map((yarn, name) => (yarn, "{name} {yarn}"))) }
 }
