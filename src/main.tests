@@ -360,6 +360,27 @@ test "passes and list show every stored pass, even an empty one" with scenarios 
   })
 }
 
+fn unmeasured(name: Str, row: Int) -> CommandResult {
+  reason = "row {row} has an empty pass, or two passes of one yarn"
+  failed(2, "{name}: the floats can't be measured, since {reason}")
+}
+
+test "floats doesn't clear a pattern that splits a yarn between two passes" with scenarios {
+  // Row 2 is abababab, with its a knitted as 10000000 and then 00101010.
+  hex_parts = [
+    "4b4e54314a27453c00470001",
+    "73706c69740000000000000000000000002c001b",
+    "000000000000000000000000",
+    "0802000400050161016200000000010100020000040133cc802a55",
+  ]
+  with_tool(() => {
+    write_file("m", codec.from_hex(hex_parts.join("")) else panic("the image is in hex"))
+    expect_unchanged("floats m split", unmeasured("split", 2))
+    expect run_command("draw m split") == printed("abababab\nbbaabbaa\n")
+    expect run_command("remove m split") == printed("")
+  })
+}
+
 test "a stored symbol that a chart may not use doesn't spoil the image" with scenarios {
   with_tool(() => {
     store_by_hand(["010100010001", "02c2ad", "000000", "80"])
