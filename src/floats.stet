@@ -1,5 +1,6 @@
 // A float is the loose strand between two stitches of a yarn, behind stitches of other colors.
 import ./charts { Chart, Yarn }
+import ./passes { Pass, Pattern }
 
 // The yarn leaves the stitch on needle `after`, and passes behind `length` stitches to its right.
 pub data Float { row: Int, after: Int, length: Int }
@@ -90,6 +91,22 @@ pub proof fn nothing_snags(chart: Chart, limit: Size, row: Size, needle: Size) {
 
   length = stitches_skipped(chart.rows[row], needle)
   prove length == 0 or is_float(chart, Float { row, after: needle, length })
+}
+
+// Where the pass repeats from side to side, at most `limit` stitches lie between any stitch that it
+// knits and its next one.
+spec fn carries_within(pass: Pass, limit: Int) -> Bool {
+  every needle, is_knitted in pass.needles {
+    if is_knitted {
+      any next in needle + 1..needle + limit + 2 { pass.needles[next.floor_mod(pass.needles.size)] }
+    }
+  }
+}
+
+pub spec fn has_no_long_strand(pattern: Pattern, limit: Int) -> Bool {
+  every row_passes in pattern.passes {
+    every pass in row_passes { carries_within(pass, limit) }
+  }
 }
 
 // Says whether the strand is next knitted in the following repeat.

@@ -113,6 +113,21 @@ fn check_floats(chart: Chart, limit: Size) -> u8 {
 }
 
 fn run(command: Command) -> u8 {
+  // If `floats` exits with 0, no pass that `passes` would show leaves a strand over the limit.
+  claim if command is :floats(file, name, options) and succeeds and result == 0 {
+    if name is some(wanted) {
+      any read_stored(image, stored_as) returned pattern {
+        identical(image, file)
+          and stored_as == wanted
+          and floats.has_no_long_strand(pattern, options.max_float)
+      }
+    } else {
+      any read_chart(from) returned chart {
+        identical(from, file) and floats.has_no_long_strand(passes.plan(chart), options.max_float)
+      }
+    }
+  }
+
   match command {
     :new(image, options) => image_files.create(image.path(), options.size)
     :add(image, name, chart, options) =>

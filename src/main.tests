@@ -1,5 +1,6 @@
 // These tests run the real main on a simulated machine.
 import codec
+import random
 import server/scenarios {
   CommandResult, check_all_or_nothing, check_concurrent, read_file_bytes, run_command, write_file,
 }
@@ -323,8 +324,8 @@ test "list puts each number in its own column" with scenarios {
 }
 
 // Makes the image m, with a block that was written by hand from FORMAT.md.
-fn store_by_hand(hex_parts: [Text]) {
-  var memory = memories.Memory(64)
+fn store_by_hand(hex_parts: [Text], size: MemorySize = 64) {
+  var memory = memories.Memory(size)
   memory.add("hand", codec.from_hex(hex_parts.join("")) else panic("the block is in hex"))
   write_file("m", images.encode(memory))
 }
@@ -464,6 +465,77 @@ test "the machine knits what was charted, and the commands show what it does" (s
     expect run_command("draw m wide") == printed(text)
     expect_passes_shown(patterns[1])
     expect_listed(patterns)
+  })
+}
+
+// Returns the yarn and needle bits of each pass in a row of 8. A pass may be empty or repeat a
+// yarn.
+fn any_row(edit rng: random.Rng) -> List<(Int, Int)> {
+  var yarns: List<Int> = [0, 1, 2], row = List<(Int, Int)>(), needles_left = 0xff
+  rng.shuffle(edit yarns)
+  for at, yarn in yarns {
+    if needles_left == 0 { break }
+    wanted = if at == 2 { 0xff } else if rng.below(12) == 0 { 0 } else { rng.below(256) }
+    row.push((if rng.below(12) == 0 { rng.below(3) } else { yarn }, wanted & needles_left))
+    needles_left &= ~wanted
+  }
+
+  row
+}
+
+fn store_any_pattern(seed: u64) {
+  var rng = random.new(seed), notes = List<Text>(), bits = List<Text>()
+  for _ in 0..=rng.below(4) {
+    for (yarn, needles) in any_row(edit rng) {
+      notes.push(bits.size.hex(4) + yarn.hex(2))
+      bits.push(needles.hex(2))
+    }
+  }
+
+  start: List<Text> = ["0803", notes.size.hex(4), bits.size.hex(4), "016101620163"]
+  store_by_hand(start + notes + bits, size: 200)
+}
+
+// Returns how many stitches each pass is carried behind, from each of its stitches to the next.
+fn strands(knitted: Knitted) -> List<Int> {
+  knitted.passes.flat_map(pass => {
+    first = pass.needles.find('1') else return List<Int>()
+    "{pass.needles[first + 1..]}{pass.needles[..first]}".split('1').map(gap => gap.size)
+  })
+}
+
+fn first_unmeasurable_row(knitted: Knitted) -> Int? {
+  var seen = Set<(Int, Char)>()
+  for pass in knitted.passes {
+    if not pass.needles.has('1') or seen.has((pass.row, pass.symbol)) { return pass.row }
+    seen.add((pass.row, pass.symbol))
+  }
+
+  none
+}
+
+test "whatever passes are stored, floats gives their strands or says that it can't" (seed: u64)
+    with scenarios {
+  with_tool(() => {
+    store_any_pattern(seed)
+    knitted = knit_image()[0]
+    for limit in 0..=8 {
+      result = run_command("floats m hand --max-float {limit}")
+      if first_unmeasurable_row(knitted) is some(row) {
+        expect result == unmeasured("hand", row)
+      } else {
+        long = strands(knitted).filter(length => length > limit)
+        listed = result.stdout.lines().filter_map(line => line.words().get(2)?.to_int())
+        expect listed.sorted() == long.sorted()
+        expect result.exit_code == if long.is_empty() { 0 } else { 1 }
+      }
+    }
+
+    // Either way, the image isn't damaged.
+    expect run_command("add m peak peak.txt --max-float 7") == printed("")
+    expect run_command("floats m peak") == run_command("floats peak.txt")
+    expect run_command("draw m hand") == printed(knitted.drawing())
+    expect_passes_shown(knitted)
   })
 }
 
