@@ -5,7 +5,6 @@
 - **Should a long float keep a pattern out of the machine?** The spec says only that floats are reported, so `add` warns and stores the pattern. A float is long if it passes more than 5 stitches, unless `--max-float` says otherwise.
 - **Is a yarn that rests for some rows a float?** Here it isn't. It waits at the edge, and isn't behind any stitches, so only the side-to-side join is measured.
 - **Is an image damaged if its checksum is right, but its unused bits aren't zeros?** Here it isn't. Free space, the bytes after a name's first zero and the bits past a pass's last needle are ignored, and the next change writes the first two as zeros. Refusing it would hold to FORMAT.md's zeros, but put all its patterns out of reach.
-- **May an image from elsewhere split a row's yarn among several passes, or have an empty pass?** Here it may, and `floats` still measures the fabric's colors, as the spec defines them. So if `abababab` has its `a` knitted as 10000000 and 00101010, the longest float is given as 1, though the first pass carries its yarn behind 7 stitches. It could measure each pass, or refuse such a pattern. `add` never writes one.
 - **Does every stored pattern have to draw as a chart that `add` accepts?** Here one from elsewhere needn't. FORMAT.md lets it name only some of its yarns, and a chart's key has to name them all. Either rule could give way.
 
 ## Rules that must always hold
@@ -15,6 +14,7 @@
 4. Adding or removing a pattern never harms another: no two share a byte, and none shares one with the directory.
 5. A stored pattern is drawn just as it was charted.
 6. A crash or a second run never leaves half an image, and a damaged image is never drawn or saved over.
+7. If `floats` exits with 0, no pass that `passes` shows for that pattern carries its yarn behind more stitches than the limit, counting across the join.
 
 ## Other rules
 - A space isn't a stitch, and is refused anywhere in a row. So is an invisible character, such as a soft hyphen or a blank Braille cell, and a symbol made of several code points, such as a flag. So is a character that could merge with a neighbor, such as half of a flag or a skin tone, even where it stands alone. Empty lines are ignored.

@@ -33,6 +33,8 @@ A chart is also refused if two symbols that its rows use have the same name. Nam
 
 FILE is a chart, or an image if a NAME follows. The exit code is 1 for a refusal (no room, or a name that's taken or unknown) or when `floats` lists any, and 2 for a bad command line or file.
 
+`floats` can't measure a stored pattern that has an empty pass, or two passes of one symbol in the same row. It gives the lowest such row on standard error, and exits with 2 whatever the limit. Only an image that was written elsewhere can hold such a pattern, and it isn't damaged: the other commands work on it, and its other patterns can be measured.
+
     $ knit new shop.img
     $ knit add shop.img waves charts/waves.txt
     $ knit add shop.img heart charts/heart.txt
@@ -79,15 +81,16 @@ FILE is a chart, or an image if a NAME follows. The exit code is 1 for a refusal
 **Proved**
 - Every stitch is knitted by exactly one pass, in its charted color. That holds for the passes that are planned for a chart, and for those that a machine makes by following a packed pattern's notes and needle bits.
 - A chart that has been read and packed unpacks to the same stitches, and the same key in the same order. A pattern that was written elsewhere by FORMAT.md unpacks to its own passes.
-- The floats that are found are exactly those in fabric that repeats the chart from side to side, each listed once, and one counts as crossing the join just when its ends are in different repeats. If `floats` exits with 0, each stitch's yarn is knitted again within the limit.
+- The floats that are found are exactly those in fabric that repeats the chart from side to side, each listed once, and one counts as crossing the join just when its ends are in different repeats.
+- If `floats` exits with 0, no pass of the pattern that it read carries its yarn behind more stitches than the limit, counting across the join. That holds for stored passes, and for those that are planned for a chart.
+- The search for an empty pass or a split yarn finds the lowest row that has one, and the passes that are planned for a chart never do.
 - Packing refuses a chart just when it has over 255 yarns or 65,535 passes. A packed pattern is refused just when its name is taken or it needs more than all the free bytes, holes included. The memory is then unchanged, and the refusal has the right reason and numbers.
 - The image that's saved after an addition or a removal has that change, and just the other patterns that it had, with the same names and bytes. No pattern overlaps another or the directory, free space is written as zeros, and an image reads back as the memory that was written.
 - An image is only loaded or changed if its header and checksum are right, the patterns that its directory lists are inside it and don't overlap, and every one of them can be knitted, with no byte missing or left over. No bytes can make the decoding of an image or a pattern crash or hang.
 
 **Where the proofs stop**
 - They know FORMAT.md through a restatement: `stores` in src/blocks.stet, `Layout.bytes` and `Layout.is_written_as` in src/layouts.stet, and `is_image_of` and `is_listed` in src/images.stet. That doesn't ask for zeros in the unused bits of an image that's loaded.
-- They measure floats in the fabric's colors. In an image from elsewhere that splits one yarn's stitches in a row among several passes, a pass can leave a longer strand.
-- They begin with the chart as it was read, and end before any text is printed. They don't cover how a command passes its files and names from one proved step to the next.
+- They begin with the chart as it was read, and end before any text is printed. Apart from the rule about `floats` exiting with 0, they don't cover how a command passes its files and names from one proved step to the next.
 - Apart from decoding, they're about the calls that finish, so they don't rule out a crash.
 
 **Checked on every run**
@@ -96,6 +99,7 @@ FILE is a chart, or an image if a NAME follows. The exit code is 1 for a refusal
 **Only tested**
 - Reading charts, including which characters can be stitches, and all the text that's printed.
 - That the commands save images that are as FORMAT.md says. A model of the machine, which shares no code with the program, knits generated charts of up to 200 needles and 255 yarns from the saved file, and `draw`, `passes` and `list` have to agree with it.
+- That `floats` says it can't measure a pattern only where that search finds a row, and then exits with 2.
 - That the passes are in an order with the fewest yarn changes.
 - That a packed pattern has a note only where the yarn changes, and no bit set past its last needle. Both are proved of the steps that make the notes and bits, but not of the finished block.
 - That the checksum notices a flipped bit.

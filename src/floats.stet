@@ -93,19 +93,49 @@ pub proof fn nothing_snags(chart: Chart, limit: Size, row: Size, needle: Size) {
   prove length == 0 or is_float(chart, Float { row, after: needle, length })
 }
 
-// Where the pass repeats from side to side, at most `limit` stitches lie between any stitch that it
-// knits and its next one.
+// Where the pass repeats from side to side, at most `limit` stitches lie between `needle` and the
+// next one that it knits.
+spec fn knits_again_within(pass: Pass, needle: Int, limit: Int) -> Bool {
+  width = pass.needles.size
+  width > 0 and any next in needle + 1..needle + limit + 2 { pass.needles[next.floor_mod(width)] }
+}
+
 spec fn carries_within(pass: Pass, limit: Int) -> Bool {
   every needle, is_knitted in pass.needles {
-    if is_knitted {
-      any next in needle + 1..needle + limit + 2 { pass.needles[next.floor_mod(pass.needles.size)] }
-    }
+    if is_knitted { knits_again_within(pass, needle, limit) }
   }
 }
 
 pub spec fn has_no_long_strand(pattern: Pattern, limit: Int) -> Bool {
   every row_passes in pattern.passes {
     every pass in row_passes { carries_within(pass, limit) }
+  }
+}
+
+// In a regular row, a pass knits every stitch of its color, so its strands are that color's floats.
+proof fn pass_follows_color(pattern: Pattern, limit: Size, row: Size, pass: Pass) {
+  require row < pattern.passes.size and passes.is_regular(pattern.passes[row])
+  require pattern.passes[row].has(pass), longer_than(pattern.chart, limit).is_empty()
+  claim carries_within(pass, limit)
+
+  stitches = pattern.chart.rows[row]
+  prove pass.needles.size == stitches.size == pattern.chart.width
+  prove every needle, yarn in stitches { pass.needles[needle] == (yarn == pass.yarn) }
+  prove every needle, is_knitted in pass.needles {
+    if is_knitted { knits_again_within(pass, needle, limit) }
+  } by {
+    nothing_snags(pattern.chart, limit, row, needle)
+  }
+}
+
+pub proof fn no_pass_snags(pattern: Pattern, limit: Size) {
+  require pattern.has_regular_rows(), longer_than(pattern.chart, limit).is_empty()
+  claim has_no_long_strand(pattern, limit)
+
+  prove every row, row_passes in pattern.passes {
+    every pass in row_passes { carries_within(pass, limit) }
+  } by {
+    pass_follows_color(pattern, limit, row, pass)
   }
 }
 

@@ -83,6 +83,18 @@ fn pattern_in(file: cli.File, stored_as: Name?) -> Pattern {
   if stored_as is some(name) { read_stored(file, name) } else { passes.plan(read_chart(file)) }
 }
 
+// Floats are measured in the chart's colors, which only show the strands of regular rows.
+fn measurable_chart_in(file: cli.File, stored_as: Name?) -> Chart {
+  name = stored_as else return read_chart(file)
+  pattern = read_stored(file, name)
+  if pattern.first_irregular_row() is some(row) {
+    reason = "row {row + 1} has an empty pass, or two passes of one yarn"
+    fail Failure.unusable_file("{name}: the floats can't be measured, since {reason}")
+  }
+
+  pattern.chart
+}
+
 fn print(text: Str) { io.with_stdout(write => write(text)) }
 
 fn add_pattern(image: Path, name: Name, chart: Chart, max_float: Size) {
@@ -107,6 +119,13 @@ fn remove_pattern(image: Path, name: Name) {
 
 fn check_floats(chart: Chart, limit: Size) -> u8 {
   claim if succeeds { (result == 0) == floats.longer_than(chart, limit).is_empty() }
+  claim every pattern: Pattern {
+    if succeeds and result == 0 and identical(pattern.chart, chart) and pattern.has_regular_rows() {
+      floats.has_no_long_strand(pattern, limit)
+    }
+  } by {
+    floats.no_pass_snags(pattern, limit)
+  }
 
   print(reports.float_table(chart, limit))
   if floats.longer_than(chart, limit).is_empty() { 0 } else { 1 }
@@ -136,7 +155,8 @@ fn run(command: Command) -> u8 {
     :list(image) => print(reports.directory_table(image_files.load(image.path())))
     :draw(file, name, options) => print(chart_in(file, name).draw(options.across))
     :passes(file, name) => print(reports.pass_table(pattern_in(file, name)))
-    :floats(file, name, options) => return check_floats(chart_in(file, name), options.max_float)
+    :floats(file, name, options) =>
+      return check_floats(measurable_chart_in(file, name), options.max_float)
   }
 
   0

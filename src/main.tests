@@ -382,6 +382,13 @@ test "floats doesn't clear a pattern that splits a yarn between two passes" with
   })
 }
 
+test "an empty pass between two rows is the upper one's, whatever the limit" with scenarios {
+  with_tool(() => {
+    store_by_hand(["020200030003", "01610162", "000000000101000200", "c000c0"])
+    expect run_command("floats m hand --max-float {each(0, 5, 1000)}") == unmeasured("hand", 2)
+  })
+}
+
 test "a stored symbol that a chart may not use doesn't spoil the image" with scenarios {
   with_tool(() => {
     store_by_hand(["010100010001", "02c2ad", "000000", "80"])
@@ -443,6 +450,10 @@ fn expect_listed(patterns: [Knitted]) {
   }
 }
 
+fn changes_yarn(knitted: Knitted, at: Int) -> Bool {
+  at == 0 or knitted.passes[at - 1].symbol != knitted.passes[at].symbol
+}
+
 fn expect_passes_shown(knitted: Knitted) {
   listing = run_command("passes m {knitted.name}").stdout
   lines = listing.lines()
@@ -450,7 +461,7 @@ fn expect_passes_shown(knitted: Knitted) {
   for at, pass in knitted.passes {
     words = lines[at + 1].words().list()
     expect words[..4].join(" ") == "{pass.row} {at + 1} {pass.symbol} {pass.needles}"
-    expect (words.size > 4) == pass.has_note
+    expect (words.size > 4) == changes_yarn(knitted, at)
   }
 }
 
@@ -463,6 +474,7 @@ test "the machine knits what was charted, and the commands show what it does" (s
     patterns = knit_image()
     expect patterns.map(knitted => knitted.drawing()) == [peak, text]
     expect run_command("draw m wide") == printed(text)
+    for at, pass in patterns[1].passes { expect pass.has_note == changes_yarn(patterns[1], at) }
     expect_passes_shown(patterns[1])
     expect_listed(patterns)
   })

@@ -39,6 +39,32 @@ pub type Pattern { pub readonly chart: Chart, pub readonly passes: List<List<Pas
   // The machine moves on as soon as a row is full, so no row can end with an empty pass.
   claim every row_passes in @passes { ends_with_stitch(row_passes) }
 
+// A row is regular if it has one pass for each of its colors. An image from elsewhere may also have
+// empty passes, or split a color among several.
+pub spec fn is_regular(passes: [Pass]) -> Bool {
+  passes.all_distinct(pass => pass.yarn) and every pass in passes { pass.needles.has(true) }
+}
+
+pub spec fn Pattern.has_regular_rows(self) -> Bool {
+  every row_passes in @passes { is_regular(row_passes) }
+}
+
+pub fn Pattern.first_irregular_row(self) -> Int? {
+  claim (result is none) == @has_regular_rows()
+  claim if result is some(row) {
+    not is_regular(@passes[row]) and every below in @passes[..row] { is_regular(below) }
+  }
+
+  for row, row_passes in @passes {
+    for at, pass in row_passes {
+      is_repeated = row_passes[..at].any(earlier => earlier.yarn == pass.yarn)
+      if is_repeated or not pass.needles.has(true) { return row }
+    }
+  }
+
+  none
+}
+
 spec fn lists_each_once(yarns: [Yarn], stitches: [Yarn]) -> Bool {
   every yarn: Yarn {
     yarns.count(each => each == yarn) == if stitches.has(yarn) { 1 } else { 0 }
@@ -58,6 +84,7 @@ pub fn yarns_in(stitches: [Yarn]) -> List<Yarn> {
 fn split_row(row: [Yarn], order: [Yarn]) -> List<Pass> {
   proved require lists_each_once(order, row)
   claim knits(result, row)
+  claim is_regular(result)
   claim if row.size > 0 { ends_with_stitch(result) }
 
   order.map(yarn => Pass { yarn, needles: row.map(stitch => stitch == yarn) })
@@ -99,6 +126,7 @@ pub fn plan(chart: Chart) -> Pattern {
   // No pass is wasted: a row has just one for each of its colors.
   claim every at, row in chart.rows { result.passes[at].size == yarns_in(row).size }
   claim joined(result.passes).size == chart.rows.sum(row => yarns_in(row).size)
+  claim result.has_regular_rows()
 
   endings = best_endings(chart.rows)
   var planned = List<List<Pass>>()
