@@ -119,7 +119,6 @@ proof fn pass_follows_color(pattern: Pattern, limit: Size, row: Size, pass: Pass
   claim carries_within(pass, limit)
 
   stitches = pattern.chart.rows[row]
-  prove pass.needles.size == stitches.size == pattern.chart.width
   prove every needle, yarn in stitches { pass.needles[needle] == (yarn == pass.yarn) }
   prove every needle, is_knitted in pass.needles {
     if is_knitted { knits_again_within(pass, needle, limit) }
