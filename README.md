@@ -79,6 +79,7 @@ FILE is a chart, or an image if a NAME follows. The exit code is 1 for a refusal
 
 ## How sure it is
 **Proved**
+- A chart that's accepted has `=` as a stitch only if its key names it, and no two of its yarns have the same name.
 - Every stitch is knitted by exactly one pass, in its charted color. That holds for the passes that are planned for a chart, and for those that a machine makes by following a packed pattern's notes and needle bits.
 - A chart that has been read and packed unpacks to the same stitches, and the same key in the same order. A pattern that was written elsewhere by FORMAT.md unpacks to its own passes.
 - The floats that are found are exactly those in fabric that repeats the chart from side to side, each listed once, and one counts as crossing the join just when its ends are in different repeats.
@@ -90,14 +91,14 @@ FILE is a chart, or an image if a NAME follows. The exit code is 1 for a refusal
 
 **Where the proofs stop**
 - They know FORMAT.md through a restatement: `stores` in src/blocks.stet, `Layout.bytes` and `Layout.is_written_as` in src/layouts.stet, and `is_image_of` and `is_listed` in src/images.stet. That doesn't ask for zeros in the unused bits of an image that's loaded.
-- They begin with the chart as it was read, and end before any text is printed. Apart from the rule about `floats` exiting with 0, they don't cover how a command passes its files and names from one proved step to the next.
+- They don't compare a chart with the text that it was read from, and they end before any text is printed. Apart from the rule about `floats` exiting with 0, they don't cover how a command passes its files and names from one proved step to the next.
 - Apart from decoding, they're about the calls that finish, so they don't rule out a crash.
 
 **Checked on every run**
 - Before anything is saved, the packed pattern is knitted back and compared with its chart, and the new image is read back and compared with the memory.
 
 **Only tested**
-- Reading charts, including which characters can be stitches, and all the text that's printed.
+- Reading charts, including which characters can be stitches and which mistake is reported, and all the text that's printed.
 - That the commands save images that are as FORMAT.md says. A model of the machine, which shares no code with the program, knits generated charts of up to 200 needles and 255 yarns from the saved file, and `draw`, `passes` and `list` have to agree with it.
 - That `floats` says it can't measure a pattern only where that search finds a row, and then exits with 2.
 - That the passes are in an order with the fewest yarn changes.
