@@ -1,17 +1,20 @@
 # Notes
 
 ## Open questions
-- **With no key, which complaint does a line get if it has both `=` and a character that isn't a stitch?** The owner said only that the one about `=` replaces one about the width. Here it replaces both, since `# =red` and `#=dark red` are surely meant for the key. The space could be reported instead.
+- **Is a band malformed if its PATTERN couldn't be a name, or its SYMBOL couldn't be stored?** Here it is, and exits with 2, as a bad name on the command line does. It could exit with 1 instead, since no such pattern or stitch is stored.
+- **What should `draw --across N` do with a piece, whose edges don't meet?** Here it draws N copies side by side, and `floats` still measures one. It could be refused instead.
 
 ## Rules that must always hold
 1. Every stitch in a row is knitted by exactly one pass, in its charted color.
 2. No float is missed or reported shorter than it is, even where it crosses the join between repeats.
-3. A pattern is refused for lack of room only if it won't fit after free space is gathered, and a refusal leaves the image unchanged.
-4. Adding or removing a pattern never harms another: no two share a byte, and none shares one with the directory.
+3. A pattern or a piece is refused for lack of room only if it won't fit after free space is gathered, and a refusal leaves the image unchanged.
+4. Adding or removing a pattern or a piece never harms another: no two share a byte, and none shares one with the directory.
 5. A stored pattern is drawn just as it was charted.
 6. A crash or a second run never leaves half an image, and a damaged image is never drawn or saved over.
-7. If `floats` exits with 0, no pass that `passes` shows for that pattern carries its yarn behind more stitches than the limit, counting across the join.
+7. If `floats` exits with 0, no pass that `passes` shows for that pattern or piece carries its yarn behind more stitches than the limit. That counts across a pattern's join, but a piece's edges don't meet.
 8. An image that an earlier version loaded still loads. A pattern that `add` has already stored is drawn, listed and measured as before, even if its chart would now be refused.
+9. A stored piece is always knitted as its plan lays out its patterns, each stitch by exactly one pass, whatever else is added, removed or gathered.
+10. The floats found in a piece are exactly those in the flat fabric that `draw` shows.
 
 ## Other rules
 - The machine has 200 needles, 16-bit addresses, and 2,048 bytes of memory unless `new` is told otherwise.
@@ -20,7 +23,7 @@
 - A space isn't a stitch, and is refused anywhere in a row. So is an invisible character, such as a soft hyphen or a blank Braille cell, and a symbol made of several code points, such as a flag. So is a character that could merge with a neighbor, such as half of a flag or a skin tone, even where it stands alone. Empty lines are ignored.
 - A stored symbol only has to take a column, be safe to print and not be a space, so an image may hold one that a chart can't.
 - A chart that has a key has to name every symbol that it uses, which catches typing mistakes. Yarns that it names but doesn't use are dropped.
-- In a chart with no key, a line that has `=` is refused for that and not for its width. A mistake on an earlier line is reported first.
+- In a chart with no key, a line that has `=` is refused for that and not for its width or for a character that isn't a stitch. A mistake on an earlier line is reported first.
 - A shared name is reported only if the chart has no other mistake. The message gives the first line of the key that repeats a used symbol's name for another used symbol, both symbols and the name.
 - A pattern's name is 1 to 16 of A-Z, a-z, 0-9, `-`, `_` and `.`, and case matters.
 - Nothing is replaced: `add` refuses a name that's taken, and `new` a file that exists.
@@ -32,3 +35,10 @@
 - A stored note for the yarn that's already threaded is accepted, and isn't shown or counted as a change. `list` counts the yarns that are threaded for some pass.
 - With a right checksum, unused bits that aren't zeros aren't damage. Free space, the bytes after a name's first zero and the bits past a pass's last needle are ignored, and the next change writes the first two as zeros.
 - A stored pattern needn't draw as a chart that `add` accepts. It may name only some of its yarns, give two of them one name, or use `=` without naming it.
+- In a plan, a tab separates words as a space does. A number is digits alone, `at` comes before `on`, and a pattern may be named `needles`, `at` or `on`. A ground may be any symbol that an image can hold.
+- `piece` reports a malformed plan first, then a bad image, a band that doesn't suit its pattern, a clash of keys, a name that's taken, and lack of room. Of several bad lines it gives the first in the file. For too many rows, that's the line where the count from the top passes 2,000.
+- Only the first clash of keys is reported, from the bottom band up. A stored pattern that gives two of its own yarns one name can't be in a piece.
+- A piece's symbol that none of its patterns names is knitted, and left out of the key.
+- A piece has no limit on its yarns or passes, since they aren't stored.
+- A piece may use a pattern that has an empty pass or a split yarn, and its floats can still be measured. An empty pass knits nothing, so it doesn't count toward the order of a row's yarns. A pass whose stitches are all cut off does.
+- A message about a name that's taken or unknown says "pattern" for a piece too. So does the one for a damaged block that can't be read as either.
