@@ -9,8 +9,12 @@ pub type Width = Int where 1 <= it <= needle_count
 pub type Yarn = Char
 
 // The rows are in knitting order, so the first is the bottom line of the text.
-pub data Chart { width: Width, rows: List<List<Yarn>>, key: Map<Yarn, Text> = Map() }
-  where rows.size > 0 and every row in rows { row.size == width }
+pub data Chart {
+  width: Width,
+  rows: List<List<Yarn>>,
+  key: Map<Yarn, Text> = Map(),
+  is_flat: Bool = false,  // A pattern repeats from side to side, but a piece's edges don't meet.
+} where rows.size > 0 and every row in rows { row.size == width }
 
 pub data BadLine { line_number: Int, mistake: Mistake }
 
@@ -147,7 +151,7 @@ fn parse_row(line: Str, key: Map<Yarn, Text>, expected_width: Int?) -> List<Yarn
 }
 
 pub fn parse(text: Str) -> Chart {
-  claim if succeeds { result.is_printable() }
+  claim if succeeds { result.is_printable() and not result.is_flat }
 
   // A mistyped line of the key isn't knitted, since "=" is only a stitch if the key names it.
   claim if succeeds and not result.key.has('=') {

@@ -41,6 +41,7 @@ spec fn is_float(chart: Chart, float: Float) -> Bool {
     and 0 <= float.after < chart.width
     and float.length > 0
     and skips(chart.rows[float.row], float.after, float.length)
+    and (not chart.is_flat or float.after + float.length + 1 < chart.width)
 }
 
 // No stitch's float is listed twice, so the size of the list is the number of floats.
@@ -62,8 +63,9 @@ pub fn find(chart: Chart) -> List<Float> {
         floats.has(float) == (is_float(chart, float) and (float.row, float.after) < (row, after))
       }
 
-      length = stitches_skipped(stitches, after)
-      if length > 0 { floats.push(Float { row, after, length }) }
+      found = Float { row, after, length: stitches_skipped(stitches, after) }
+      if chart.is_flat and found.crosses_join(chart.width) { continue }
+      if found.length > 0 { floats.push(found) }
     }
   }
 

@@ -54,3 +54,26 @@ test "a float crosses the join if it ends on the first needle, and not if it end
   expect crossings("#..") == [true, true]
   expect crossings("#.#") == [false, true]
 }
+
+fn flat_spans(line: Str) -> List<(Int, Int)> {
+  find(Chart { ..charts.parse(line), is_flat: true }).map(float => (float.after, float.length))
+}
+
+test "in flat fabric, a float lies only between two stitches of its yarn" {
+  expect flat_spans(each("a", "#...", "...#", "aabbcc")).is_empty()
+  expect flat_spans("...##....") == [(2, 2)]
+  expect flat_spans("#..#") == [(0, 2)]
+}
+
+test "a wide flat chart's floats are those seen in the chart alone" (sample: WideSample) {
+  chart = Chart { ..sample.chart(), is_flat: true }
+  var seen = List<Float>()
+  for row, stitches in chart.rows {
+    for after, yarn in stitches {
+      length = stitches[after + 1..].find(yarn) else continue
+      if length > 0 { seen.push(Float { row, after, length }) }
+    }
+  }
+
+  expect find(chart) == seen
+}
