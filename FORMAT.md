@@ -1,6 +1,6 @@
 # The memory image
 
-    | header | directory →        free        ← pattern blocks |
+    | header | directory →            free            ← blocks |
     0                                                       size
 
 Numbers are unsigned and big-endian. Free space, including any hole between blocks, is zeros.
@@ -16,11 +16,11 @@ Numbers are unsigned and big-endian. Free space, including any hole between bloc
 ## Directory entry
 | Bytes | Holds |
 |-|-|
-| 16 | the pattern's name, padded with zeros |
+| 16 | the pattern's or piece's name, padded with zeros |
 | 2 | its block's address |
 | 2 | its block's size |
 
-Entries are in the order of their blocks, from the highest address down.
+Entries are in the order of their blocks, from the highest address down. No two have the same name. A block is a piece if its first byte is 0, and otherwise a pattern.
 
 ## Pattern block
 | Bytes | Holds |
@@ -34,3 +34,19 @@ Entries are in the order of their blocks, from the highest address down.
 | ⌈width / 8⌉ each | the needle bits of each pass. The leftmost needle is the highest bit, and 1 knits |
 
 Notes are in the order of their passes, and the first is for pass 0. Passes run from the bottom row up. Nothing marks the end of a row, since it ends when every needle has been knitted.
+
+## Piece block
+| Bytes | Holds |
+|-|-|
+| 1 | 0 |
+| 1 | the width in needles, from 1 to 200 |
+| 2 | the number of bands, at least 1 |
+| 23 each | the bands, from the bottom one up |
+
+### Band
+| Bytes | Holds |
+|-|-|
+| 16 | its pattern's name, padded with zeros |
+| 2 | its number of rows, at least 1. A piece has at most 2,000 in all |
+| 1 | the needle that the pattern's needle 1 falls on, from 1 to the piece's width, or 0 to center it |
+| 4 | the Unicode code point of its ground's symbol, or 0 if it has no ground |

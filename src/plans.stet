@@ -17,13 +17,16 @@ pub data Band {
 }
 
 // The bands are in knitting order, so the first is the bottom line of the text.
-pub data Plan { width: Width, bands: List<Band> }
-  where bands.size > 0
-    and bands.sum(band => band.rows) <= max_rows
-    and every band in bands { band.starts_within(width) }
+pub data Plan { width: Width, bands: List<Band> } where is_plan(width, bands)
 
-pub fn Band.starts_within(self, width: Width) -> Bool {
-  if @at is some(needle) { needle <= width } else { true }
+fn is_plan(width: Width, bands: [Band]) -> Bool {
+  1 <= bands.size <= max_rows
+    and bands.sum(band => band.rows) <= max_rows
+    and bands.all(band => if band.at is some(needle) { needle <= width } else { true })
+}
+
+pub fn Plan.of(width: Width, take bands: List<Band>) -> Plan? {
+  if is_plan(width, bands) { Plan { width, bands } } else { none }
 }
 
 // `line_numbers` says where each of the plan's bands was written.

@@ -1,0 +1,61 @@
+// A piece as the machine stores it: just its plan. Its patterns are found by name, since their
+// addresses and their places in the directory change.
+import ./charts { Width }
+import ./layouts { Malformed }
+import ./memories { Block, Name, name_size }
+import ./plans { Band, Ground, Plan, RowCount }
+
+// A pattern's block starts with its width, which is never 0.
+const marker: u8 = 0
+
+const header_size = 4
+const rows_at = name_size
+const needle_at = rows_at + 2
+const ground_at = needle_at + 1
+const band_size = ground_at + 4
+
+pub fn is_piece(block: [u8]) -> Bool { block.first() == marker }
+
+fn encode_band(band: Band) -> List<u8> {
+  var bytes = copy band.pattern.bytes
+  bytes.grow_to(name_size, 0)
+  bytes.put_be16(u16(band.rows))
+  bytes.push(if band.at is some(needle) { u8(needle) } else { 0 })
+  bytes.put_be32(if band.ground is some(symbol) { u32(Int(symbol)) } else { 0 })
+  bytes
+}
+
+pub fn encode(plan: Plan) -> Block {
+  var block: List<u8> = [marker, u8(plan.width)]
+  block.put_be16(u16(plan.bands.size))
+  for band in plan.bands { block.append(encode_band(band)) }
+  block
+}
+
+fn decode_band(bytes: [u8]) -> Band? {
+  require bytes.size == band_size
+
+  name = try bytes[..name_size].cut(0).0.utf8()
+  needle = bytes[needle_at]
+  code_point = bytes.load_be32(ground_at)
+  Band {
+    pattern: try Name.of(name),
+    rows: try RowCount.of(bytes.load_be16(rows_at)),
+    at: if needle == 0 { none } else { try Width.of(needle) },
+    ground: if code_point == 0 { none } else { try Ground.of(try Char.of(code_point)) },
+  }
+}
+
+pub fn decode(block: [u8]) -> Plan {
+  count = Int(block.be16(2) else fail Malformed {})
+  if not is_piece(block) or block.size != header_size + count * band_size { fail Malformed {} }
+  width = Width.of(block[1]) else fail Malformed {}
+
+  var bands = List<Band>()
+  for position in 0..count {
+    start = header_size + position * band_size
+    bands.push(decode_band(block[start..start + band_size]) else fail Malformed {})
+  }
+
+  Plan.of(width, bands) else fail Malformed {}
+}
