@@ -50,3 +50,10 @@ Notes are in the order of their passes, and the first is for pass 0. Passes run 
 | 2 | its number of rows, at least 1. A piece has at most 2,000 in all |
 | 1 | the needle that the pattern's needle 1 falls on, from 1 to the piece's width, or 0 to center it |
 | 4 | the Unicode code point of its ground's symbol, or 0 if it has no ground |
+
+A centered pattern's needle 1 falls on needle 1 + ⌊(piece's width − pattern's width) / 2⌋, which may be below 1.
+
+The image is damaged unless these hold for each of its pieces:
+- Each band's name is in the directory, and is a pattern's.
+- If a band has a ground, all of the pattern's needles fall within the piece, and some stitch of the pattern has that symbol.
+- Among all the named yarns that its patterns list, no symbol has two names, and no name has two symbols.

@@ -1,0 +1,74 @@
+// A piece is flat fabric that a plan lays out from stored patterns.
+import ./catalogs { Catalog }
+import ./charts { Chart, Width, Yarn }
+import ./memories { Name }
+import ./plans { Band, Plan }
+
+// Why a band can't use its pattern.
+pub type Misfit = not_stored | is_piece | overhangs | lacks_ground(Yarn)
+
+// Why a plan can't be knitted. A band's position counts from the bottom one, which is 0.
+pub type Flaw =
+  | bad_band(position: Size, pattern: Name, misfit: Misfit)
+  | two_names(yarn: Yarn, first: Text, second: Text)
+  | shared_name(first: Yarn, second: Yarn, name: Text)
+
+pub Flaw is Shown {
+  fn text(self) -> Text {
+    match self {
+      :bad_band(_, name, :not_stored) => "there's no pattern named {name}"
+      :bad_band(_, name, :is_piece) => "{name} is a piece, and not a pattern"
+      :bad_band(_, name, :overhangs) => "{name} overhangs an edge of the piece"
+      :bad_band(_, name, :lacks_ground(yarn)) => "{name} has no stitch of '{yarn}'"
+      :two_names(yarn, first, second) => "'{yarn}' is named both \"{first}\" and \"{second}\""
+      :shared_name(first, second, name) => "'{first}' and '{second}' are both named \"{name}\""
+    }
+  }
+}
+
+// Returns how many needles lie to the left of the pattern's first, which is negative if it's
+// centered on a narrower piece.
+fn offset(band: Band, pattern_width: Width, width: Width) -> Int {
+  if band.at is some(needle) { needle - 1 } else { (width - pattern_width).floor_div(2) }
+}
+
+fn misfit(band: Band, width: Width, catalog: Catalog) -> Misfit? {
+  chart = catalog.patterns.get(band.pattern)?.chart else {
+    return if catalog.pieces.has(band.pattern) { :is_piece } else { :not_stored }
+  }
+
+  ground = try band.ground
+  if not (0 <= offset(band, chart.width, width) <= width - chart.width) { return :overhangs }
+  if chart.rows.any(row => row.has(ground)) { none } else { :lacks_ground(ground) }
+}
+
+// Joins the patterns' whole keys, from the bottom band up.
+fn joined_key(plan: Plan, catalog: Catalog) -> Map<Yarn, Text> {
+  var key = Map<Yarn, Text>(), by_name = Map<Text, Yarn>()
+  for band in plan.bands {
+    for yarn, name in catalog.patterns[band.pattern].chart.key {
+      if key.get(yarn) is some(first) {
+        if first != name { fail Flaw.two_names(yarn, first, name) }
+        continue
+      }
+
+      if by_name.get(name) is some(first) { fail Flaw.shared_name(first, yarn, name) }
+      key[yarn] = name
+      by_name[name] = yarn
+    }
+  }
+
+  key
+}
+
+// Fails unless the plan can be knitted, and returns the names of its patterns' yarns.
+pub fn check(plan: Plan, catalog: Catalog) -> Map<Yarn, Text> {
+  // The top band is the first in the plan's text.
+  for position, band in reverse plan.bands {
+    if misfit(band, plan.width, catalog) is some(reason) {
+      fail Flaw.bad_band(position, band.pattern, reason)
+    }
+  }
+
+  joined_key(plan, catalog)
+}
