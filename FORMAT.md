@@ -57,3 +57,12 @@ The image is damaged unless these hold for each of its pieces:
 - Each band's name is in the directory, and is a pattern's.
 - If a band has a ground, all of the pattern's needles fall within the piece, and some stitch of the pattern has that symbol.
 - Among all the named yarns that its patterns list, no symbol has two names, and no name has two symbols.
+
+### Knitting a piece
+Knit the bands in order. A band's rows are its pattern's rows, from the bottom one up, starting over after the top one.
+
+Say that the pattern is w needles wide, and its needle 1 falls on needle N. With no ground, the piece's needle n knits the stitch on the pattern's needle 1 + (n − N) mod w, where the remainder is never negative. With a ground, that holds only from N to N + w − 1, and the other needles knit the ground.
+
+Each row takes one pass for each symbol that it has, which knits all of that symbol's stitches. They're in the order that the symbols first appear among the passes of the pattern's row, leaving out any pass that knits none of the pattern's needles. A ground that the pattern's row lacks comes last.
+
+A symbol is the same yarn in every band, and has the name that any of the piece's patterns gives it.

@@ -140,6 +140,20 @@ pub fn plan(chart: Chart) -> Pattern {
   Pattern { chart, passes: planned }
 }
 
+// Gives each row one pass for each of its colors, in the order that they first appear in its item
+// of `orders`. A color that isn't there comes last.
+pub fn plan_in_order(chart: Chart, orders: [List<Yarn>]) -> Pattern {
+  require orders.size == chart.rows.size
+
+  var planned = List<List<Pass>>()
+  for at, row in chart.rows {
+    order = yarns_in(row).sorted_by(yarn => orders[at].find(yarn) else orders[at].size)
+    planned.push(split_row(row, order))
+  }
+
+  Pattern { chart, passes: planned }
+}
+
 // Says whether a yarn has to be threaded before this pass. The first pass always needs one.
 pub fn needs_change(passes: [Pass], at: Int) -> Bool {
   require 0 <= at < passes.size

@@ -2,6 +2,7 @@
 import ./catalogs { Catalog }
 import ./charts { Chart, Width, Yarn }
 import ./memories { Name }
+import ./passes { Pattern }
 import ./plans { Band, Plan }
 
 // Why a band can't use its pattern.
@@ -71,4 +72,34 @@ pub fn check(plan: Plan, catalog: Catalog) -> Map<Yarn, Text> {
   }
 
   joined_key(plan, catalog)
+}
+
+// Returns one of the band's rows, counted from 0, at the piece's full width.
+fn band_row(band: Band, chart: Chart, width: Width, row: Size) -> List<Yarn> {
+  stitches = chart.rows[row % chart.rows.size]
+  left = offset(band, chart.width, width)
+  if band.ground is some(ground) {
+    List.filled_by(width, needle => stitches.get(needle - left) else ground)
+  } else {
+    List.filled_by(width, needle => stitches[(needle - left).floor_mod(chart.width)])
+  }
+}
+
+// A pattern from elsewhere may have an empty pass, which threads a yarn but doesn't knit it.
+fn yarn_order(pattern: Pattern, row: Size) -> List<Yarn> {
+  stored = pattern.passes[row % pattern.passes.size]
+  stored.filter_map(pass => if pass.needles.has(true) { pass.yarn } else { none })
+}
+
+pub fn knit(plan: Plan, catalog: Catalog) -> Pattern {
+  var key = check(plan, catalog), rows = List<List<Yarn>>(), orders = List<List<Yarn>>()
+  for band in plan.bands {
+    pattern = catalog.patterns[band.pattern]
+    rows.append(List.filled_by(band.rows, row => band_row(band, pattern.chart, plan.width, row)))
+    orders.append(List.filled_by(band.rows, row => yarn_order(pattern, row)))
+  }
+
+  used = Set.of(rows.flatten())
+  key.retain((yarn, _) => used.has(yarn))
+  passes.plan_in_order(Chart { width: plan.width, rows, key, is_flat: true }, orders)
 }

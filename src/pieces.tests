@@ -1,3 +1,4 @@
+import codec
 import ./blocks
 import ./piece_blocks
 
@@ -16,6 +17,10 @@ fn shop() -> Catalog {
   // An earlier version of `add` accepted this.
   twins = Chart { ..charts.parse("ab"), key: Map.of_pairs([('a', "tan"), ('b', "tan")]) }
   memory.add("twins", blocks.encode(twins))
+
+  // Its one row is abca, with an empty pass of b, and then a on needle 4, c, b, and a on needle 1.
+  odd = "040300050005" + "016101620163" + "000001000100000202000301000400" + "0010204080"
+  memory.add("odd", codec.from_hex(odd) else panic("the block is in hex"))
   memory.add("cuff", piece_blocks.encode(plans.parse("needles 9\npeak 2").plan))
   catalogs.decode(memory)
 }
@@ -51,4 +56,50 @@ test "keys clash even over a yarn that isn't knitted, and even within one patter
   expect checked(9, "gold 1\nbud 1") fails :two_names('g', "green", "gold")
   expect checked(9, "leaf 1\npeak 1\nbud 1") fails :shared_name('g', 'v', "green")
   expect checked(1, "twins 1") fails :shared_name('a', 'b', "tan")
+}
+
+fn drawing(width: Int, bands: Str) -> Text { knit(plan_of(width, bands), shop()).chart.draw() }
+
+fn top_row(width: Int, band: Str) -> Text {
+  drawing(width, band).lines().first_where(line => not line.is_empty() and not line.has(' '))
+    else panic("a piece has a row")
+}
+
+test "each band starts from its pattern's row 1, and starts over as needed" {
+  expect drawing(4, "peak 1\npeak 3") == ". = cream\n# = navy\n\n.###\n.###\n..#.\n.###\n"
+}
+
+test "a pattern repeats both ways from its needle" {
+  expect top_row(9, "peak 1 at 1") == ".###.###."
+  expect top_row(9, "peak 1 at 8") == "###.###.#"
+}
+
+test "centering rounds down, even below needle 1" {
+  expect [7, 5, 4, 3, 2, 1].map(width => top_row(width, "peak 2"))
+    == ["...#...", "..#..", "..#.", ".#.", ".#", "#"]
+}
+
+test "a pattern appears once on a ground" {
+  expect top_row(11, "peak 1 on .") == "....###...."
+  expect top_row(11, "peak 2 at 8 on #") == "#######..#."
+}
+
+test "the key has just the symbols that are knitted, named by whichever pattern names them" {
+  expect drawing(2, "plain 1") == "xg\n"
+  expect drawing(2, "plain 1\nbud 1 at 1") == "g = green\n. = cream\n\nxg\n..\n"
+}
+
+fn pass_yarns(width: Int, bands: Str) -> Text {
+  by_row = knit(plan_of(width, bands), shop()).passes
+  by_row.map(row => row.map(pass => "{pass.yarn}").join("")).join(" ")
+}
+
+test "a row's passes keep the pattern's order, and a ground that the row lacks comes last" {
+  expect pass_yarns(7, "bud 5 on g") == "o. .o o .g o."
+  expect pass_yarns(9, "bud 5 on g") == "o.g .og og .g o.g"
+  expect pass_yarns(1, "bud 4 at 1") == ". . o ."
+}
+
+test "an empty pass doesn't count toward the order, but one that's cut off does" {
+  expect pass_yarns(each(3, 4, 9), "odd 1 at 1") == "acb"
 }
