@@ -20,3 +20,8 @@ pub fn decode(memory: Memory) -> Catalog {
 
   Catalog { patterns, pieces }
 }
+
+// Returns the pieces that use the pattern, in the directory's order.
+pub fn Catalog.users_of(self, pattern: Name) -> List<Name> {
+  @pieces.keys().filter(name => @pieces[name].bands.any(band => band.pattern == pattern))
+}

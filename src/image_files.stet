@@ -1,18 +1,26 @@
 // Images on disk. Every change is saved whole or not at all, and runs take turns.
 import io
 import ./blocks
+import ./catalogs
 import ./images
 import ./memories { Block, Memory, MemorySize, Name }
+import ./piece_blocks
+import ./pieces
 
 // One malformed block makes the whole image suspect, whichever pattern was asked for.
 fn checked_decode(image: [u8]) -> Memory {
   claim if succeeds {
-    result == images.decode(image)
-      and every entry in result.entries { blocks.decode(entry.block) succeeds }
+    result == images.decode(image) and every entry in result.entries {
+      piece_blocks.is_piece(entry.block) or blocks.decode(entry.block) succeeds
+    }
   }
 
   memory = images.decode(image)
-  for entry in memory.entries { _ = blocks.decode(entry.block) }
+  catalog = catalogs.decode(memory)
+  for _, plan in catalog.pieces {
+    _ = pieces.check(plan, catalog) catch _ { fail images.Damage.bad_piece }
+  }
+
   memory
 }
 
@@ -45,11 +53,12 @@ fn changed(image: [u8], name: Name, wanted: Change) -> List<u8> {
   // A damaged image is never saved over.
   claim if succeeds { checked_decode(image) succeeds }
 
-  // A change to a sound image is refused only for its name, or for lack of room.
+  // A change to a sound image is refused only for its name, for lack of room, or for a piece's
+  // sake.
   claim if checked_decode(image) returns was {
     fails == match wanted {
       :add(block) => was.has(name) or 20 + block.size > was.free()
-      :remove => not was.has(name)
+      :remove => not was.has(name) or not catalogs.decode(was).users_of(name).is_empty()
     }
   }
 
@@ -68,7 +77,11 @@ fn changed(image: [u8], name: Name, wanted: Change) -> List<u8> {
   var memory = checked_decode(image)
   match wanted {
     :add(block) => memory.add(name, block)
-    :remove => memory.remove(name)
+    :remove => {
+      users = catalogs.decode(memory).users_of(name)
+      if not users.is_empty() { fail memories.Refusal.in_use(users) }
+      memory.remove(name)
+    }
   }
 
   checked_encode(memory)

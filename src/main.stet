@@ -3,6 +3,7 @@ import cli
 import io
 import system
 import ./blocks
+import ./catalogs
 import ./charts { Chart }
 import ./floats
 import ./image_files
@@ -10,6 +11,8 @@ import ./images
 import ./layouts
 import ./memories { MemorySize, Name, Refusal }
 import ./passes { Pattern }
+import ./piece_blocks
+import ./pieces
 import ./reports
 
 const usual_max_float = 5
@@ -21,13 +24,13 @@ claim never uses files except [files.read, image_files.create, image_files.chang
 claim never uses images.decode except [image_files.checked_decode, images.is_image]
 
 // Packs colorwork charts into a knitting machine's memory image.
-// FILE is a chart, or an image if it's followed by a pattern's NAME.
+// FILE is a chart, or an image if it's followed by a pattern's or a piece's NAME.
 type Command =
   | new(image: cli.File, NewOptions)  // make an empty image
   | add(image: cli.File, name: Name, chart: cli.File, FloatOptions)  // store a chart
-  | remove(image: cli.File, name: Name)  // erase a pattern
+  | remove(image: cli.File, name: Name)  // erase a pattern or a piece
   | list(image: cli.File)  // show the directory and free space
-  | draw(file: cli.File, name: Name?, DrawOptions)  // draw a pattern
+  | draw(file: cli.File, name: Name?, DrawOptions)  // draw a pattern or a piece
   | passes(file: cli.File, name: Name?)  // list passes and yarn changes
   | floats(file: cli.File, name: Name?, FloatOptions)  // check for long floats
 
@@ -54,6 +57,7 @@ fn refused(name: Name, refusal: Refusal) -> Failure {
   :refused(match refusal {
     :name_taken => "there's already a pattern named {name}"
     :not_stored => "there's no pattern named {name}"
+    :in_use(users) => "{name} can't be removed, since it's used by {users.join(", ")}"
     :no_room(needed, free) =>
       "{name} won't fit: it needs {needed.with_noun("byte")}, with {free.with_commas()} free in all"
   })
@@ -72,7 +76,10 @@ fn read_chart(file: cli.File) -> Chart {
 fn read_stored(image: cli.File, name: Name) -> Pattern {
   memory = image_files.load(image.path())
   block = memory.block_of(name) catch refusal { fail refused(name, refusal) }
-  blocks.decode(block)
+  if not piece_blocks.is_piece(block) { return blocks.decode(block) }
+  pieces.knit(piece_blocks.decode(block), catalogs.decode(memory)) catch pieces.Flaw(_) {
+    panic("an image's pieces are checked as it's loaded")
+  }
 }
 
 fn chart_in(file: cli.File, stored_as: Name?) -> Chart {

@@ -5,6 +5,7 @@ import server/scenarios {
   CommandResult, check_all_or_nothing, check_concurrent, read_file_bytes, run_command, write_file,
 }
 import ./machine { Knitted }
+import ./plans
 import ./samples { WideSample }
 
 const peak = ". = cream\n# = red\n\n...#....\n..###...\n"
@@ -607,4 +608,125 @@ test "two commands at once act as if one ran after the other" with scenarios {
 test "after a kill, a power loss or a disk failure, the image is old or new" with scenarios {
   command = each(changes + ["new other"])
   with_hole(() => check_all_or_nothing(command))
+}
+
+const shop_charts: List<(Text, Text)> = [
+  ("peak", ". = cream\n# = navy\n\n..#.\n.###\n"),
+  ("bud", "g = green\no = red\n. = cream\n\n...g...\nooooooo\n.o...o.\n...o...\n"),
+]
+
+const cuff = "needles 11\n\npeak 1 at 2\nbud 3 on .\npeak 3\n"
+
+// Makes the image m without the commands, which would refuse a piece that breaks a rule.
+fn store_pieces(named_charts: [(Text, Text)], named_plans: [(Text, Text)]) {
+  var memory = memories.Memory(1000)
+  for (name, text) in named_plans {
+    memory.add(name, piece_blocks.encode(plans.parse(text).plan))
+  }
+
+  for (name, text) in named_charts { memory.add(name, blocks.encode(charts.parse(text))) }
+  write_file("m", images.encode(memory))
+}
+
+fn expect_cuff_shown() {
+  expect run_command("draw m cuff") == printed("""
+    . = cream
+    # = navy
+    o = red
+
+    #.###.###.#
+    ..ooooooo..
+    ...o...o...
+    .....o.....
+    ###.###.###
+    .#...#...#.
+    ###.###.###
+
+    """)
+  expect run_command("passes m cuff") == printed("""
+    row  pass  yarn  needles      note
+      1     1  #     11101110111  start with # (navy)
+      1     2  .     00010001000  change to . (cream)
+      2     3  .     10111011101
+      2     4  #     01000100010  change to # (navy)
+      3     5  #     11101110111
+      3     6  .     00010001000  change to . (cream)
+      4     7  o     00000100000  change to o (red)
+      4     8  .     11111011111  change to . (cream)
+      5     9  .     11101110111
+      5    10  o     00010001000  change to o (red)
+      6    11  o     00111111100
+      6    12  .     11000000011  change to . (cream)
+      7    13  #     10111011101  change to # (navy)
+      7    14  .     01000100010  change to . (cream)
+    7 rows, 14 passes, 9 yarn changes
+
+    """)
+  listing = """
+    row  yarn       length  behind needles
+      1  . (cream)       3  5-7
+      2  # (navy)        3  3-5
+      2  # (navy)        3  7-9
+      3  . (cream)       3  5-7
+      5  o (red)         3  5-7
+      6  . (cream)       7  3-9
+      7  . (cream)       3  3-5
+      7  . (cream)       3  7-9
+    8 floats longer than 2 stitches (the longest is 7)
+
+    """
+  expect run_command("floats m cuff --max-float 2")
+    == CommandResult { exit_code: 1, stdout: listing }
+}
+
+test "a stored piece is drawn, split into passes and measured at its full width" with scenarios {
+  with_tool(() => {
+    store_pieces(shop_charts, [("cuff", cuff)])
+    expect_cuff_shown()
+    expect run_command("draw m cuff --across 2").stdout.ends_with("\n###.###.######.###.###\n")
+  })
+}
+
+test "list gives a piece's own totals, and counts pieces apart" with scenarios {
+  with_tool(() => {
+    store_pieces(shop_charts, [("cuff", cuff)])
+    expect run_command("list m") == printed("""
+      name  width  rows  yarns  passes  bytes  address
+      cuff     11     7      3      14     93      927  piece
+      peak      4     2      2       4     52      895
+      bud       7     4      3       7     67      848
+      [DDDDD.................................................##########]
+      2 patterns, 1 piece, 776 of 1,000 bytes free
+
+      """)
+  })
+}
+
+test "a pattern can't be removed until every piece that uses it has been" with scenarios {
+  with_tool(() => {
+    store_pieces(shop_charts, [("cuff", cuff), ("hem", "needles 5\npeak 2")])
+    expect_unchanged("remove m bud", failed(1, "bud can't be removed, since it's used by cuff"))
+    expect_unchanged(
+      "remove m peak",
+      failed(1, "peak can't be removed, since it's used by cuff, hem"),
+    )
+
+    for name in ["cuff", "bud", "hem", "peak"] {
+      expect run_command("remove m {name}") == printed("")
+    }
+  })
+}
+
+test "one piece that breaks a rule spoils the image" with scenarios {
+  band = each("gone 1", "cuff 1", "bad 1", "bud 1 on .", "peak 1 on o", "tan 1", "snow 1")
+  clashing: List<(Text, Text)> = [("tan", ". = tan\n.\n"), ("snow", "s = cream\ns\n")]
+  with_tool(() => {
+    store_pieces(shop_charts + clashing, [("cuff", cuff), ("bad", "needles 6\n{band}\npeak 1")])
+    for command in image_commands + ["draw m cuff", "remove m bad"] {
+      expect_unchanged(
+        command,
+        failed(2, "the image is damaged: it has a piece that can't be knitted"),
+      )
+    }
+  })
 }

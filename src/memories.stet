@@ -38,7 +38,11 @@ pub type Memory { pub readonly size: MemorySize, pub readonly entries: List<Entr
     }
   }
 
-pub type Refusal = name_taken | not_stored | no_room(needed: Int, free: Int)
+pub type Refusal =
+  | name_taken
+  | not_stored
+  | in_use(by: List<Name>)
+  | no_room(needed: Int, free: Int)
 
 pub fn Memory.new(size: MemorySize) -> Memory { Memory { size, entries: [] } }
 
@@ -128,7 +132,7 @@ pub fn Memory.add(edit self, name: Name, block: Block) {
       :name_taken => (old self).has(name)
       :no_room(needed, free) =>
         needed == entry_size + block.size and free == (old self).free() and needed > free
-      :not_stored => false
+      :not_stored | :in_use(_) => false
     }
   }
 

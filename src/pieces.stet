@@ -103,3 +103,20 @@ pub fn knit(plan: Plan, catalog: Catalog) -> Pattern {
   key.retain((yarn, _) => used.has(yarn))
   passes.plan_in_order(Chart { width: plan.width, rows, key, is_flat: true }, orders)
 }
+
+// Returns how many yarns and passes `knit` would use. Making the passes would take too long for an
+// image that's full of large pieces.
+pub fn count_yarns_and_passes(plan: Plan, catalog: Catalog) -> (Int, Int) {
+  var yarns = Set<Yarn>(), pass_count = 0
+  for band in plan.bands {
+    chart = catalog.patterns[band.pattern].chart
+    one_repeat = List.filled_by(min(band.rows, chart.rows.size), row => {
+      passes.yarns_in(band_row(band, chart, plan.width, row))
+    })
+
+    for row_yarns in one_repeat { yarns.extend(row_yarns) }
+    for row in 0..band.rows { pass_count += one_repeat[row % chart.rows.size].size }
+  }
+
+  (yarns.size, pass_count)
+}

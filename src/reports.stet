@@ -1,10 +1,12 @@
 // What the commands print. Rows count up from the bottom and needles from the left, both from 1.
 import unicode
-import ./blocks
+import ./catalogs { Catalog }
 import ./charts { Chart, Yarn }
 import ./floats { Float }
 import ./memories { Entry, Memory }
 import ./passes { Pattern }
+import ./pieces
+import ./plans { Plan }
 
 fn yarn_label(chart: Chart, yarn: Yarn) -> Text {
   if chart.key.get(yarn) is some(name) { "{yarn} ({name})" } else { "{yarn}" }
@@ -78,21 +80,37 @@ fn memory_map(memory: Memory) -> Text {
   "[{map}]"
 }
 
-fn entry_line(entry: Entry) -> List<Text> {
-  pattern = blocks.decode(entry.block)
-  chart = pattern.chart
+fn pattern_totals(pattern: Pattern) -> List<Int> {
   sequence = pattern.passes.flatten()
   yarns = passes.yarns_in(sequence.map(pass => pass.yarn))
-  bytes = memories.entry_size + entry.block.size
-  numbers = [chart.width, chart.rows.size, yarns.size, sequence.size, bytes, entry.address]
+  [pattern.chart.width, pattern.chart.rows.size, yarns.size, sequence.size]
+}
+
+fn piece_totals(plan: Plan, catalog: Catalog) -> List<Int> {
+  (yarn_count, pass_count) = pieces.count_yarns_and_passes(plan, catalog)
+  [plan.width, plan.bands.sum(band => band.rows), yarn_count, pass_count]
+}
+
+fn entry_cells(entry: Entry, totals: [Int]) -> List<Text> {
+  numbers = totals + [memories.entry_size + entry.block.size, entry.address]
   [entry.name] + numbers.map(number => number.with_commas())
 }
 
+fn entry_line(entry: Entry, catalog: Catalog) -> List<Text> {
+  if catalog.pieces.get(entry.name) is some(plan) {
+    entry_cells(entry, piece_totals(plan, catalog)) + ["piece"]
+  } else {
+    entry_cells(entry, pattern_totals(catalog.patterns[entry.name]))
+  }
+}
+
 pub fn directory_table(memory: Memory) -> Text {
-  patterns = memory.entries.size.with_noun("pattern")
+  catalog = catalogs.decode(memory)
+  var counts = catalog.patterns.size.with_noun("pattern")
+  if not catalog.pieces.is_empty() { counts.add(", {catalog.pieces.size.with_noun("piece")}") }
   space = "{memory.free().with_commas()} of {memory.size.with_commas()} bytes free"
-  summary = "{memory_map(memory)}\n{patterns}, {space}\n"
-  var lines = memory.entries.map(entry_line)
+  summary = "{memory_map(memory)}\n{counts}, {space}\n"
+  var lines = memory.entries.map(entry => entry_line(entry, catalog))
   if lines.is_empty() { return summary }
   lines.insert(0, ["name", "width", "rows", "yarns", "passes", "bytes", "address"])
   unicode.format_table(lines, [:left, :right, :right, :right, :right, :right, :right]) + summary
