@@ -6,9 +6,10 @@ import ./images
 import ./memories { Block, Memory, MemorySize, Name }
 import ./piece_blocks
 import ./pieces
+import ./plans { Plan }
 
 // One malformed block makes the whole image suspect, whichever pattern was asked for.
-fn checked_decode(image: [u8]) -> Memory {
+pub fn checked_decode(image: [u8]) -> Memory {
   claim if succeeds {
     result == images.decode(image) and every entry in result.entries {
       piece_blocks.is_piece(entry.block) or blocks.decode(entry.block) succeeds
@@ -47,7 +48,7 @@ pub fn load(path: Path) -> Memory {
   checked_decode(io.read(path, max_bytes: memories.max_size))
 }
 
-pub type Change = add(Block) | remove
+pub type Change = add(Block) | add_piece(Plan) | remove
 
 fn changed(image: [u8], name: Name, wanted: Change) -> List<u8> {
   // A damaged image is never saved over.
@@ -58,6 +59,9 @@ fn changed(image: [u8], name: Name, wanted: Change) -> List<u8> {
   claim if checked_decode(image) returns was {
     fails == match wanted {
       :add(block) => was.has(name) or 20 + block.size > was.free()
+      :add_piece(plan) => was.has(name)
+        or 24 + 23 * plan.bands.size > was.free()
+        or pieces.check(plan, catalogs.decode(was)) fails _
       :remove => not was.has(name) or not catalogs.decode(was).users_of(name).is_empty()
     }
   }
@@ -68,6 +72,7 @@ fn changed(image: [u8], name: Name, wanted: Change) -> List<u8> {
       and now.size == was.size
       and match wanted {
         :add(block) => now.holds(name, block) and not was.has(name)
+        :add_piece(plan) => now.holds(name, piece_blocks.encode(plan)) and not was.has(name)
         :remove => not now.has(name)
       }
       and (every entry in was.entries { entry.name == name or now.holds(entry.name, entry.block) })
@@ -77,6 +82,10 @@ fn changed(image: [u8], name: Name, wanted: Change) -> List<u8> {
   var memory = checked_decode(image)
   match wanted {
     :add(block) => memory.add(name, block)
+    :add_piece(plan) => {
+      _ = pieces.check(plan, catalogs.decode(memory))
+      memory.add(name, piece_blocks.encode(plan))
+    }
     :remove => {
       users = catalogs.decode(memory).users_of(name)
       if not users.is_empty() { fail memories.Refusal.in_use(users) }
@@ -87,15 +96,19 @@ fn changed(image: [u8], name: Name, wanted: Change) -> List<u8> {
   checked_encode(memory)
 }
 
-// If the change is refused, the file is left as it was.
-pub fn change(path: Path, name: Name, wanted: Change) {
+// Returns the image that was saved. If the change is refused, the file is left as it was.
+pub fn change(path: Path, name: Name, wanted: Change) -> List<u8> {
   claim never uses files except [io.update]
 
+  var latest = List<u8>()
   io.update(path, max_bytes: memories.max_size, contents => {
     claim if succeeds {
       contents is some(image) and changed(image, name, wanted) returns saved and result == saved
     }
 
-    changed(contents else fail io.error(path, :missing), name, wanted)
+    latest = changed(contents else fail io.error(path, :missing), name, wanted)
+    latest
   })
+
+  latest
 }

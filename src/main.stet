@@ -9,10 +9,11 @@ import ./floats
 import ./image_files
 import ./images
 import ./layouts
-import ./memories { MemorySize, Name, Refusal }
+import ./memories { Memory, MemorySize, Name, Refusal }
 import ./passes { Pattern }
 import ./piece_blocks
 import ./pieces
+import ./plans { WrittenPlan }
 import ./reports
 
 const usual_max_float = 5
@@ -28,6 +29,7 @@ claim never uses images.decode except [image_files.checked_decode, images.is_ima
 type Command =
   | new(image: cli.File, NewOptions)  // make an empty image
   | add(image: cli.File, name: Name, chart: cli.File, FloatOptions)  // store a chart
+  | piece(image: cli.File, name: Name, plan: cli.File, FloatOptions)  // lay out stored patterns
   | remove(image: cli.File, name: Name)  // erase a pattern or a piece
   | list(image: cli.File)  // show the directory and free space
   | draw(file: cli.File, name: Name?, DrawOptions)  // draw a pattern or a piece
@@ -63,23 +65,35 @@ fn refused(name: Name, refusal: Refusal) -> Failure {
   })
 }
 
-fn read_chart(file: cli.File) -> Chart {
+fn read_text(file: cli.File, kind: Str) -> Text {
   contents = io.read(file.path())
   if images.is_image(contents) {
-    fail Failure.unusable_file("{file.text()}: it's an image, and not a chart (see --help)")
+    fail Failure.unusable_file("{file.text()}: it's an image, and not a {kind} (see --help)")
   }
 
-  text = contents.utf8() else fail io.error(file.path(), :not_utf8)
+  contents.into_text() else fail io.error(file.path(), :not_utf8)
+}
+
+fn read_chart(file: cli.File) -> Chart {
+  text = read_text(file, "chart")
   charts.parse(text) catch e { fail Failure.unusable_file("{file.text()}: {e}") }
 }
 
-fn read_stored(image: cli.File, name: Name) -> Pattern {
-  memory = image_files.load(image.path())
+fn read_plan(file: cli.File) -> WrittenPlan {
+  text = read_text(file, "plan")
+  plans.parse(text) catch e { fail Failure.unusable_file("{file.text()}: {e}") }
+}
+
+fn knit_stored(memory: Memory, name: Name) -> Pattern {
   block = memory.block_of(name) catch refusal { fail refused(name, refusal) }
   if not piece_blocks.is_piece(block) { return blocks.decode(block) }
   pieces.knit(piece_blocks.decode(block), catalogs.decode(memory)) catch pieces.Flaw(_) {
     panic("an image's pieces are checked as it's loaded")
   }
+}
+
+fn read_stored(image: cli.File, name: Name) -> Pattern {
+  knit_stored(image_files.load(image.path()), name)
 }
 
 fn chart_in(file: cli.File, stored_as: Name?) -> Chart {
@@ -104,6 +118,10 @@ fn measurable_chart_in(file: cli.File, stored_as: Name?) -> Chart {
 
 fn print(text: Str) { io.with_stdout(write => write(text)) }
 
+fn save(image: Path, name: Name, change: image_files.Change) -> List<u8> {
+  image_files.change(image, name, change) catch Refusal(why) { fail refused(name, why) }
+}
+
 fn add_pattern(image: Path, name: Name, chart: Chart, max_float: Size) {
   block = blocks.encode(chart) catch e { fail Failure.refused("{name} won't fit: {e}") }
   reads_back = (blocks.decode(block).chart == chart) catch _ { false }
@@ -111,17 +129,27 @@ fn add_pattern(image: Path, name: Name, chart: Chart, max_float: Size) {
     panic("the packed pattern doesn't match its chart, so it wasn't stored")
   }
 
-  image_files.change(image, name, :add(block)) catch Refusal(why) { fail refused(name, why) }
+  _ = save(image, name, :add(block))
+  warn_of_floats(name, chart, max_float)
+}
 
+fn add_piece(image: Path, name: Name, file: cli.File, max_float: Size) {
+  written = read_plan(file)
+  saved = save(image, name, :add_piece(written.plan)) catch pieces.Flaw(flaw) {
+    :bad_band(position, _, _) = flaw else fail flaw
+    fail Failure.refused("{file.text()}: line {written.line_numbers[position]}: {flaw}")
+  }
+
+  // The file isn't read again, since another run may have changed it by now.
+  warn_of_floats(name, knit_stored(image_files.checked_decode(saved), name).chart, max_float)
+}
+
+fn warn_of_floats(name: Name, chart: Chart, max_float: Size) {
   if not floats.longer_than(chart, max_float).is_empty() {
     io.print_error(
       "knit: warning: {name} is stored, but has {reports.float_summary(chart, max_float)}"
     )
   }
-}
-
-fn remove_pattern(image: Path, name: Name) {
-  image_files.change(image, name, :remove) catch Refusal(why) { fail refused(name, why) }
 }
 
 fn check_floats(chart: Chart, limit: Size) -> u8 {
@@ -158,7 +186,8 @@ fn run(command: Command) -> u8 {
     :new(image, options) => image_files.create(image.path(), options.size)
     :add(image, name, chart, options) =>
       add_pattern(image.path(), name, read_chart(chart), options.max_float)
-    :remove(image, name) => remove_pattern(image.path(), name)
+    :piece(image, name, plan, options) => add_piece(image.path(), name, plan, options.max_float)
+    :remove(image, name) => _ = save(image.path(), name, :remove)
     :list(image) => print(reports.directory_table(image_files.load(image.path())))
     :draw(file, name, options) => print(chart_in(file, name).draw(options.across))
     :passes(file, name) => print(reports.pass_table(pattern_in(file, name)))
@@ -179,6 +208,7 @@ fn main() -> u8 {
     match failure {
       Failure(:refused(message)) => report(1, message)
       Failure(:unusable_file(message)) => report(2, message)
+      pieces.Flaw(flaw) => report(1, flaw.text())
       images.Damage(damage) => report(2, damage.message)
       layouts.Malformed(_) =>
         report(2, "the image is damaged: it has a pattern that can't be knitted")

@@ -5,14 +5,19 @@ import server/scenarios {
   CommandResult, check_all_or_nothing, check_concurrent, read_file_bytes, run_command, write_file,
 }
 import ./machine { Knitted }
-import ./plans
 import ./samples { WideSample }
 
 const peak = ". = cream\n# = red\n\n...#....\n..###...\n"
 const checks = "ab\nba\n"
+const hem = "needles 5\nchecks 3\n"
 
 fn with_tool(scene: fn()) {
-  scenarios.run(main, autostart: false, files: [("peak.txt", peak), ("checks.txt", checks)], scene)
+  scenarios.run(
+    main,
+    autostart: false,
+    files: [("peak.txt", peak), ("checks.txt", checks), ("hem.txt", hem)],
+    scene,
+  )
 }
 
 fn printed(stdout: Str) -> CommandResult { CommandResult { stdout } }
@@ -236,6 +241,7 @@ const image_commands: List<Text> = [
   "floats m peak",
   "add m checks checks.txt",
   "remove m peak",
+  "piece m hem hem.txt",
 ]
 
 test "a missing or damaged image is neither drawn nor saved over" with scenarios {
@@ -596,7 +602,12 @@ fn with_hole(scene: fn()) {
   })
 }
 
-const changes: List<Text> = ["add m tall tall.txt", "add m more checks.txt", "remove m checks"]
+const changes: List<Text> = [
+  "add m tall tall.txt",
+  "add m more checks.txt",
+  "remove m checks",
+  "piece m hem hem.txt",
+]
 
 test "two commands at once act as if one ran after the other" with scenarios {
   commands = changes + ["list m", "new other"]
@@ -726,6 +737,106 @@ test "one piece that breaks a rule spoils the image" with scenarios {
       expect_unchanged(
         command,
         failed(2, "the image is damaged: it has a piece that can't be knitted"),
+      )
+    }
+  })
+}
+
+// The patterns take 119 bytes, and the header 12.
+fn with_shop(size: Int, scene: fn()) {
+  with_tool(() => {
+    expect run_command("new m --size {size}") == printed("")
+    for (name, text) in shop_charts {
+      write_file("c.txt", text)
+      expect run_command("add m {name} c.txt --max-float 6") == printed("")
+    }
+
+    write_file("cuff.txt", cuff)
+    scene()
+  })
+}
+
+test "piece stores a plan, and warns of long floats" with scenarios {
+  with_shop(2048, () => {
+    before = read_file_bytes("m")
+    warning = "warning: cuff is stored, but has 1 float longer than 5 stitches (the longest is 7)"
+    expect run_command("piece m cuff cuff.txt") == CommandResult { stderr: "knit: {warning}\n" }
+    expect_unchanged("remove m bud", failed(1, "bud can't be removed, since it's used by cuff"))
+    expect_cuff_shown()
+
+    expect run_command("remove m cuff") == printed("")
+    expect read_file_bytes("m") == before
+  })
+}
+
+test "pieces and patterns share one set of names" with scenarios {
+  with_shop(2048, () => {
+    expect run_command("piece m cuff cuff.txt --max-float 7") == printed("")
+    expect_unchanged("piece m bud cuff.txt", failed(1, "there's already a pattern named bud"))
+    for command in ["piece m cuff cuff.txt", "add m cuff checks.txt"] {
+      expect_unchanged(command, failed(1, "there's already a pattern named cuff"))
+    }
+
+    expect run_command("piece m seventeen_letters cuff.txt").exit_code == 2
+  })
+}
+
+fn expect_bad_plan(text: Str, exit_code: u8, message: Str) {
+  write_file("p.txt", text)
+  expect_unchanged("piece m p p.txt", failed(exit_code, "p.txt: {message}"))
+}
+
+test "a malformed plan exits with 2, even below a band that would be refused" with scenarios {
+  with_shop(2048, () => {
+    expect_bad_plan("needles 9\n", 2, "the plan has no bands")
+    expect_bad_plan(
+      "needles 9\ngone 1\n\npeak 2000",
+      2,
+      "line 4: the piece has more than 2,000 rows",
+    )
+    expect_unchanged("piece m p m", failed(2, "m: it's an image, and not a plan (see --help)"))
+    expect_unchanged("piece m p gone.txt", failed(2, "gone.txt: no such file or folder"))
+  })
+}
+
+test "a band that doesn't suit its pattern is refused, with its line" with scenarios {
+  (band, reason) = each(
+    ("p 1", "there's no pattern named p"),
+    ("cuff 1", "cuff is a piece, and not a pattern"),
+    ("bud 1 at 4 on .", "bud overhangs an edge of the piece"),
+    ("bud 1 on #", "bud has no stitch of '#'"),
+  )
+  with_shop(2048, () => {
+    expect run_command("piece m cuff cuff.txt --max-float 7") == printed("")
+    expect_bad_plan("needles 9\n\n{band}\npeak 1\n", 1, "line 3: {reason}")
+  })
+}
+
+test "keys that clash are refused, with their symbols and names" with scenarios {
+  (text, reason) = each(
+    ("g = gold\ng\n", "'g' is named both \"green\" and \"gold\""),
+    ("v = green\nv\n", "'g' and 'v' are both named \"green\""),
+  )
+  with_shop(2048, () => {
+    write_file("c.txt", text)
+    expect run_command("add m c c.txt") == printed("")
+    write_file("p.txt", "needles 9\nc 1\nbud 1\n")
+    expect_unchanged("piece m p p.txt", failed(1, reason))
+  })
+}
+
+test "free space is gathered for a piece, down to the last byte" with scenarios {
+  free = each(69, 70)
+  with_shop(12 + 67 + free, () => {
+    expect run_command("remove m peak") == printed("")
+    write_file("p.txt", "needles 3\nbud 1\nbud 1 at 1\n")
+    if free == 70 {
+      expect run_command("piece m p p.txt") == printed("")
+      expect run_command("draw m p") == printed("o = red\n. = cream\n\n.o.\n...\n")
+    } else {
+      expect_unchanged(
+        "piece m p p.txt",
+        failed(1, "p won't fit: it needs 70 bytes, with 69 free in all"),
       )
     }
   })
