@@ -12,7 +12,11 @@ pub data Knitted {
   yarns: List<(Char, Text)>,
   passes: List<KnittedPass>,
   rows: List<Text>,
+  bands: List<Band> = [],  // Only a piece has any.
 }
+
+// `at` and `ground` are 0 if they aren't given.
+pub data Band { pattern: Text, rows: Int, at: Int, ground: Int }
 
 fn next_bytes(edit rest: List<u8>, count: Int) -> List<u8> {
   taken = copy rest[..count]
@@ -76,26 +80,108 @@ fn knit_block(name: Str, address: Int, block: [u8]) -> Knitted {
   Knitted { name, address, size: block.size, width, yarns, passes, rows }
 }
 
-// Knits each pattern in the directory, and fails the test if the image breaks a rule.
+// Returns the yarns that the bands' patterns name, or none if two of them clash.
+fn named_yarns(sources: [Knitted]) -> List<(Char, Text)>? {
+  var named = List<(Char, Text)>()
+  for yarn in sources.flat_map(source => source.yarns) {
+    if yarn.1 == "" or named.has(yarn) { continue }
+    if named.any(other => other.0 == yarn.0 or other.1 == yarn.1) { return none }
+    named.push(yarn)
+  }
+
+  named
+}
+
+// Lays copies of one of the pattern's rows on the needles. Returns none if the band breaks a rule.
+fn lay_row(band: Band, source: Knitted, row: Int, width: Int) -> List<Char>? {
+  stitches = source.rows[row].char_list()
+  first = if band.at > 0 { band.at } else { 1 + ((width - source.width) >> 1) }
+  if band.ground == 0 {
+    strip = stitches.repeat(500)
+    start = 250 * source.width + 1 - first
+    return strip[start..start + width]
+  }
+
+  ground = try source.rows.join("").char_list().first_where(symbol => Int(symbol) == band.ground)
+  last = first + source.width - 1
+  if first < 1 or last > width { return none }
+  List.filled(first - 1, ground) + stitches + List.filled(width - last, ground)
+}
+
+// Returns none if the piece breaks a rule. It has no name or place in the image yet.
+pub fn knit_piece(width: Int, bands: [Band], stored: [Knitted]) -> Knitted? {
+  var sources = List<Knitted>(), rows = List<Text>(), passes = List<KnittedPass>()
+  for band in bands {
+    source = try stored.first_where(each => each.name == band.pattern and each.bands.is_empty())
+    sources.push(source)
+    for count in 0..band.rows {
+      row = count % source.rows.size
+      bed = try lay_row(band, source, row, width)
+      rows.push(bed.map(symbol => "{symbol}").join(""))
+
+      knitting = source.passes.filter(pass => pass.row == row + 1 and pass.needles.has('1'))
+      for symbol in Set.of(knitting.map(pass => pass.symbol) + bed) {
+        needles = bed.map(stitch => if stitch == symbol { "1" } else { "0" }).join("")
+        if bed.has(symbol) {
+          passes.push(KnittedPass { row: rows.size, symbol, needles, has_note: false })
+        }
+      }
+    }
+  }
+
+  named = try named_yarns(sources)
+  used = Set.of(passes.map(pass => pass.symbol))
+  unnamed = used.keys().filter(symbol => named.all(yarn => yarn.0 != symbol))
+  yarns = named.filter(yarn => used.has(yarn.0)) + unnamed.map(symbol => (symbol, Text()))
+  Knitted { name: "", address: 0, size: 0, width, yarns, passes, rows, bands }
+}
+
+fn next_name(edit rest: List<u8>) -> Text {
+  next_text(edit rest, 16).replace("\u{0}", " ").trim_end()
+}
+
+fn knit_piece_block(name: Str, address: Int, block: [u8], patterns: [Knitted]) -> Knitted {
+  var rest = copy block[1..]
+  width = next_number(edit rest, 1)
+  band_count = next_number(edit rest, 2)
+  bands = List.filled_by(band_count, _ => Band {
+    pattern: next_name(edit rest),
+    rows: next_number(edit rest, 2),
+    at: next_number(edit rest, 1),
+    ground: next_number(edit rest, 4),
+  })
+
+  expect rest.is_empty()
+  piece = knit_piece(width, bands, patterns) else panic("a stored piece breaks a rule")
+  Knitted { ..piece, name, address, size: block.size }
+}
+
+// Knits each pattern and piece in the directory, and fails the test if the image breaks a rule.
 pub fn knit_all(image: [u8]) -> List<Knitted> {
   var rest = copy image
   expect next_text(edit rest, 4) == "KNT1"
   expect next_number(edit rest, 4) == crc.crc32(0, image[8..])
   expect next_number(edit rest, 2) == image.size
 
-  var patterns = List<Knitted>(), lowest = image.size
+  var entries = List<(Text, Int, List<u8>)>(), lowest = image.size
   for _ in 0..next_number(edit rest, 2) {
-    name = next_text(edit rest, 16).replace("\u{0}", " ")
+    name = next_name(edit rest)
     address = next_number(edit rest, 2)
     end = address + next_number(edit rest, 2)
     expect end <= lowest and image[end..lowest].all(byte => byte == 0)
-    patterns.push(knit_block(name.trim_end(), address, image[address..end]))
+    entries.push((name, address, image[address..end]))
     lowest = address
   }
 
   directory_end = image.size - rest.size
   expect directory_end <= lowest and image[directory_end..lowest].all(byte => byte == 0)
-  patterns
+  patterns = entries
+    .filter(((_, _, block)) => block[0] != 0)
+    .map(((name, address, block)) => knit_block(name, address, block))
+  entries.map(((name, address, block)) => {
+    patterns.first_where(pattern => pattern.name == name)
+      else knit_piece_block(name, address, block, patterns)
+  })
 }
 
 // Returns the fabric as the text of a chart.

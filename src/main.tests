@@ -451,9 +451,11 @@ fn expect_listed(patterns: [Knitted]) {
   lines =
     run_command("list m").stdout.replace(",", "").lines().map(line => line.words().list().join(" "))
   for at, knitted in patterns {
-    Knitted { name, address, size, width, yarns, passes: sequence, rows } = knitted
+    Knitted { name, address, size, width, passes: sequence, rows, bands, .. } = knitted
+    yarns = Set.of(sequence.map(pass => pass.symbol))
+    kind = if bands.is_empty() { "" } else { " piece" }
     expect lines[at + 1]
-      == "{name} {width} {rows.size} {yarns.size} {sequence.size} {20 + size} {address}"
+      == "{name} {width} {rows.size} {yarns.size} {sequence.size} {20 + size} {address}{kind}"
   }
 }
 
@@ -502,7 +504,7 @@ fn any_row(edit rng: random.Rng) -> List<(Int, Int)> {
   row
 }
 
-fn store_any_pattern(seed: u64) {
+fn store_any_pattern(seed: u64, size: MemorySize = 200) {
   var rng = random.new(seed), notes = List<Text>(), bits = List<Text>()
   for _ in 0..=rng.below(4) {
     for (yarn, needles) in any_row(edit rng) {
@@ -512,7 +514,7 @@ fn store_any_pattern(seed: u64) {
   }
 
   start: List<Text> = ["0803", notes.size.hex(4), bits.size.hex(4), "016101620163"]
-  store_by_hand(start + notes + bits, size: 200)
+  store_by_hand(start + notes + bits, size)
 }
 
 // Returns how many stitches each pass is carried behind, from each of its stitches to the next.
@@ -838,6 +840,121 @@ test "free space is gathered for a piece, down to the last byte" with scenarios 
         "piece m p p.txt",
         failed(1, "p won't fit: it needs 70 bytes, with 69 free in all"),
       )
+    }
+  })
+}
+
+// A few of these charts have a key that clashes with the others'.
+fn any_chart(edit rng: random.Rng) -> Text {
+  var symbols: List<Text> = ["a", "b", "█", "🟥"]
+  rng.shuffle(edit symbols)
+  var names = symbols.map(symbol => "shade {symbol}")
+  if rng.below(6) == 0 { names.swap(0, 1) }
+
+  width = 1 + rng.below(7)
+  rows = List.filled_by(
+    1 + rng.below(4),
+    _ => List.filled_by(width, _ => symbols[rng.below(4)]).join(""),
+  )
+  key = List.filled_by(if rng.below(3) == 0 { 0 } else { 4 }, at => "{symbols[at]} = {names[at]}")
+  (key + rows).join("\n")
+}
+
+// Most of these bands name a stored pattern.
+fn any_band(edit rng: random.Rng, width: Int, stored: [Knitted]) -> machine.Band {
+  names = stored.filter(each => each.bands.is_empty() or rng.below(12) == 0).map(each => each.name)
+  machine.Band {
+    pattern: rng.choice(names) else "gone",
+    rows: 1 + rng.below(6),
+    at: if rng.below(2) == 0 { 0 } else { 1 + rng.below(width) },
+    ground: if rng.below(3) == 0 { Int("ab█🟥".char_list()[rng.below(4)]) } else { 0 },
+  }
+}
+
+fn band_line(band: machine.Band) -> Text {
+  var line = "{band.pattern} {band.rows}"
+  if band.at > 0 { line.add(" at {band.at}") }
+  if band.ground > 0 and Char.of(u32(band.ground)) is some(symbol) { line.add(" on {symbol}") }
+  line
+}
+
+fn expect_piece_shown(piece: Knitted) {
+  expect run_command("draw m {piece.name}") == printed(piece.drawing())
+  expect_passes_shown(piece)
+
+  // Each float is given as its row, its length and its needles.
+  var seen = List<Text>()
+  for row, line in piece.rows {
+    stitches = line.char_list()
+    for at, symbol in stitches {
+      length = stitches[at + 1..].find(symbol) else continue
+      if length == 1 { seen.push("{row + 1} 1 {at + 2}") }
+      if length > 1 { seen.push("{row + 1} {length} {at + 2}-{at + 1 + length}") }
+    }
+  }
+
+  result = run_command("floats m {piece.name} --max-float 0")
+  lines =
+    result.stdout.lines().filter(line => line.starts_with(" ")).map(line => line.words().list())
+  expect lines.map(words => "{words[0]} {words.last_items(2).join(" ")}") == seen
+  expect result.exit_code == if seen.is_empty() { 0 } else { 1 }
+}
+
+fn fabric_of(knitted: Knitted) -> Knitted { Knitted { ..knitted, name: "", address: 0, size: 0 } }
+
+// Each of these tries one command on the image, and checks whether it was right to accept it.
+
+fn try_any_piece(edit rng: random.Rng, name: Str, stored: [Knitted], free: Int) -> Bool {
+  width = 1 + rng.below(if rng.below(4) == 0 { 200 } else { 16 })
+  bands = List.filled_by(1 + rng.below(3), _ => any_band(edit rng, width, stored))
+  write_file("p.txt", "needles {width}\n{bands.reversed().map(band_line).join("\n")}")
+  expected = machine.knit_piece(width, bands, stored)
+  is_accepted =
+    expected is not none and 24 + 23 * bands.size <= free and stored.all(each => each.name != name)
+  expect run_command("piece m {name} p.txt").exit_code == if is_accepted { 0 } else { 1 }
+  if is_accepted {
+    expect knit_image().first_where(each => each.name == name).map(fabric_of) == expected
+  }
+
+  is_accepted
+}
+
+fn try_removal(name: Str, stored: [Knitted]) -> Bool {
+  is_used = stored.any(each => each.bands.any(band => band.pattern == name))
+  is_accepted = not is_used and stored.any(each => each.name == name)
+  expect run_command("remove m {name}").exit_code == if is_accepted { 0 } else { 1 }
+  is_accepted
+}
+
+test "whatever is added, removed or gathered, each piece is knitted and shown as it was planned" (
+  seed: u64,
+) with scenarios {
+  with_tool(() => {
+    var rng = random.new(seed)
+    store_any_pattern(seed, size: 450)
+    for _ in 0..30 {
+      before = read_file_bytes("m")
+      was = knit_image()
+      name = "n{rng.below(7)}"
+      is_accepted = match rng.below(4) {
+        0 => {
+          write_file("c.txt", any_chart(edit rng))
+          run_command("add m {name} c.txt").exit_code == 0
+        }
+        1 => try_removal(name, was)
+        else => try_any_piece(edit rng, name, was, 450 - 12 - was.sum(each => 20 + each.size))
+      }
+
+      if not is_accepted {
+        expect read_file_bytes("m") == before
+        continue
+      }
+
+      now = knit_image()
+      expect now.filter(each => each.name != name).map(fabric_of)
+        == was.filter(each => each.name != name).map(fabric_of)
+      expect_listed(now)
+      for piece in now.filter(each => not each.bands.is_empty()) { expect_piece_shown(piece) }
     }
   })
 }
