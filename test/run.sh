@@ -69,3 +69,37 @@ done
 wait
 expect_exit 0 "$PROGRAM" list shared.img
 expect_text out '8 patterns'
+
+# The largest piece has 200 yarns in each of 2,000 rows, and 256 in all, as no pattern could.
+letters() {
+  for lead in "$@"; do
+    for high in 0 1 2 3 4 5 6 7; do
+      for low in 0 1 2 3 4 5 6 7; do printf "\\$lead\\2$high$low"; done
+    done
+  done
+}
+letters 304 305 306 307 > letters.txt
+head -c 400 letters.txt > low.txt
+tail -c 400 letters.txt > high.txt
+{ echo 'needles 200'; chart_of 'low 1 at 200' 1000; chart_of 'high 1' 1000; } > rainbow.txt
+expect_exit 0 "$PROGRAM" new rainbow.img --size 65535
+for name in low high; do expect_exit 0 "$PROGRAM" add rainbow.img $name $name.txt; done
+expect_exit 0 "$PROGRAM" piece rainbow.img rainbow rainbow.txt
+expect_exit 0 "$PROGRAM" list rainbow.img
+expect_text out 'rainbow    200  2,000    256  400,000  46,024'
+expect_exit 0 "$PROGRAM" floats rainbow.img rainbow
+expect_text out 'no floats'
+"$PROGRAM" passes rainbow.img rainbow | tail -n 1 > out
+expect_text out '2,000 rows, 400,000 passes'
+
+# A refusal names every piece that uses the pattern, however many there are.
+printf 'needles 200\npeak 2000\n' > front.txt
+expect_exit 0 "$PROGRAM" new many.img --size 65535
+expect_exit 0 "$PROGRAM" add many.img peak peak.txt
+for number in $(seq 300); do
+  expect_exit 0 "$PROGRAM" piece many.img "sweater_front$number" front.txt
+done
+expect_exit 1 "$PROGRAM" remove many.img peak
+expect_text err "$(seq -s ', ' -f 'sweater_front%g' 300)"
+expect_exit 0 "$PROGRAM" list many.img
+expect_text out '1 pattern, 300 pieces, '
