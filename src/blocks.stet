@@ -66,6 +66,7 @@ spec fn can_be_drawn(yarns: [ListedYarn]) -> Bool {
 // against it, so they can't agree on a slip.
 pub spec fn stores(layout: Layout, pattern: Pattern) -> Bool {
   layout.width == pattern.chart.width
+    and not pattern.chart.is_flat
     and runs(layout, passes.joined(pattern.passes))
     and gives_key(layout.yarns, pattern.chart.key)
     and can_be_drawn(layout.yarns)
@@ -154,7 +155,9 @@ fn list_yarns(chart: Chart) -> List<ListedYarn> {
 fn lay_out(chart: Chart) -> Layout {
   claim fails
     == (list_yarns(chart).size > 255 or passes.joined(passes.plan(chart).passes).size > 65_535)
-  claim if succeeds and chart.is_printable() { stores(result, passes.plan(chart)) }
+  claim if succeeds and chart.is_printable() and not chart.is_flat {
+    stores(result, passes.plan(chart))
+  }
 
   yarns = list_yarns(chart)
   if yarns.size > max_yarns { fail TooComplex.too_many_yarns(yarns.size) }
@@ -172,7 +175,7 @@ pub fn encode(chart: Chart) -> Block {
   // It's only refused if the block's counts couldn't hold its yarns or its passes.
   claim fails
     == (list_yarns(chart).size > 255 or passes.joined(passes.plan(chart).passes).size > 65_535)
-  claim if succeeds and chart.is_printable() {
+  claim if succeeds and chart.is_printable() and not chart.is_flat {
     any layout: Layout {
       result == layout.bytes() and stores(layout, passes.plan(chart))
     }

@@ -9,8 +9,51 @@ import ./plans { Plan }
 pub data Catalog { patterns: Map<Name, Pattern>, pieces: Map<Name, Plan> }
 
 pub fn decode(memory: Memory) -> Catalog {
+  claim succeeds == every entry in memory.entries {
+    if piece_blocks.is_piece(entry.block) {
+      piece_blocks.decode(entry.block) succeeds
+    } else {
+      blocks.decode(entry.block) succeeds
+    }
+  }
+
+  // Each name stands for just what its own block holds.
+  claim if succeeds {
+    every entry in memory.entries {
+      if piece_blocks.is_piece(entry.block) {
+        result.pieces.get(entry.name) == piece_blocks.decode(entry.block)
+          and not result.patterns.has(entry.name)
+      } else {
+        result.patterns.get(entry.name) is some(pattern)
+          and identical(pattern, blocks.decode(entry.block))
+          and not result.pieces.has(entry.name)
+      }
+    }
+  }
+
+  claim if succeeds {
+    every name: Name {
+      memory.has(name) == (result.patterns.has(name) or result.pieces.has(name))
+    }
+  }
+
   var patterns = Map<Name, Pattern>(), pieces = Map<Name, Plan>()
-  for entry in memory.entries {
+  for at, entry in memory.entries {
+    invariant every name: Name {
+      memory.entries[..at].any(done => done.name == name)
+        == (patterns.has(name) or pieces.has(name))
+    }
+
+    invariant every done in memory.entries[..at] {
+      if piece_blocks.is_piece(done.block) {
+        pieces.get(done.name) == piece_blocks.decode(done.block) and not patterns.has(done.name)
+      } else {
+        patterns.get(done.name) is some(pattern)
+          and identical(pattern, blocks.decode(done.block))
+          and not pieces.has(done.name)
+      }
+    }
+
     if piece_blocks.is_piece(entry.block) {
       pieces[entry.name] = piece_blocks.decode(entry.block)
     } else {
@@ -23,5 +66,10 @@ pub fn decode(memory: Memory) -> Catalog {
 
 // Returns the pieces that use the pattern, in the directory's order.
 pub fn Catalog.users_of(self, pattern: Name) -> List<Name> {
+  claim every name: Name {
+    result.has(name)
+      == (@pieces.get(name) is some(plan) and any band in plan.bands { band.pattern == pattern })
+  }
+
   @pieces.keys().filter(name => @pieces[name].bands.any(band => band.pattern == pattern))
 }

@@ -83,8 +83,10 @@ pub fn longer_than(chart: Chart, limit: Size) -> List<Float> {
 }
 
 // If a chart passes, no stitch leaves a strand to snag: its yarn is caught again within the limit.
+// In flat fabric, a yarn's last stitch in a row leaves no strand at all.
 pub proof fn nothing_snags(chart: Chart, limit: Size, row: Size, needle: Size) {
   require row < chart.rows.size and needle < chart.width
+  require not chart.is_flat or chart.rows[row][needle + 1..].has(chart.rows[row][needle])
   claim if longer_than(chart, limit).is_empty() {
     any next in needle + 1..needle + limit + 2 {
       yarn_at(chart.rows[row], next) == chart.rows[row][needle]
@@ -92,6 +94,10 @@ pub proof fn nothing_snags(chart: Chart, limit: Size, row: Size, needle: Size) {
   }
 
   length = stitches_skipped(chart.rows[row], needle)
+  prove every later in needle + 1..chart.width {
+    yarn_at(chart.rows[row], later) == chart.rows[row][later]
+  }
+
   prove length == 0 or is_float(chart, Float { row, after: needle, length })
 }
 
@@ -102,15 +108,19 @@ spec fn knits_again_within(pass: Pass, needle: Int, limit: Int) -> Bool {
   width > 0 and any next in needle + 1..needle + limit + 2 { pass.needles[next.floor_mod(width)] }
 }
 
-spec fn carries_within(pass: Pass, limit: Int) -> Bool {
-  every needle, is_knitted in pass.needles {
-    if is_knitted { knits_again_within(pass, needle, limit) }
+spec fn leaves_strand(pass: Pass, needle: Int, is_flat: Bool) -> Bool {
+  pass.needles.get(needle) == true and (not is_flat or pass.needles[needle + 1..].has(true))
+}
+
+spec fn carries_within(pass: Pass, limit: Int, is_flat: Bool) -> Bool {
+  every needle in 0..pass.needles.size {
+    if leaves_strand(pass, needle, is_flat) { knits_again_within(pass, needle, limit) }
   }
 }
 
 pub spec fn has_no_long_strand(pattern: Pattern, limit: Int) -> Bool {
   every row_passes in pattern.passes {
-    every pass in row_passes { carries_within(pass, limit) }
+    every pass in row_passes { carries_within(pass, limit, pattern.chart.is_flat) }
   }
 }
 
@@ -118,12 +128,14 @@ pub spec fn has_no_long_strand(pattern: Pattern, limit: Int) -> Bool {
 proof fn pass_follows_color(pattern: Pattern, limit: Size, row: Size, pass: Pass) {
   require row < pattern.passes.size and passes.is_regular(pattern.passes[row])
   require pattern.passes[row].has(pass), longer_than(pattern.chart, limit).is_empty()
-  claim carries_within(pass, limit)
+  claim carries_within(pass, limit, pattern.chart.is_flat)
 
   stitches = pattern.chart.rows[row]
   prove every needle, yarn in stitches { pass.needles[needle] == (yarn == pass.yarn) }
-  prove every needle, is_knitted in pass.needles {
-    if is_knitted { knits_again_within(pass, needle, limit) }
+  prove every needle in 0..pass.needles.size {
+    if leaves_strand(pass, needle, pattern.chart.is_flat) {
+      knits_again_within(pass, needle, limit)
+    }
   } by {
     nothing_snags(pattern.chart, limit, row, needle)
   }
@@ -134,7 +146,7 @@ pub proof fn no_pass_snags(pattern: Pattern, limit: Size) {
   claim has_no_long_strand(pattern, limit)
 
   prove every row, row_passes in pattern.passes {
-    every pass in row_passes { carries_within(pass, limit) }
+    every pass in row_passes { carries_within(pass, limit, pattern.chart.is_flat) }
   } by {
     pass_follows_color(pattern, limit, row, pass)
   }

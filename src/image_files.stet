@@ -50,6 +50,29 @@ pub fn load(path: Path) -> Memory {
 
 pub type Change = add(Block) | add_piece(Plan) | remove
 
+fn apply(edit memory: Memory, name: Name, wanted: Change) {
+  claim every entry in old memory.entries {
+    entry.name == name or memory.holds(entry.name, entry.block)
+  }
+
+  claim every entry in memory.entries {
+    entry.name == name or (old memory).holds(entry.name, entry.block)
+  }
+
+  match wanted {
+    :add(block) => memory.add(name, block)
+    :add_piece(plan) => {
+      _ = pieces.check(plan, catalogs.decode(memory))
+      memory.add(name, piece_blocks.encode(plan))
+    }
+    :remove => {
+      users = catalogs.decode(memory).users_of(name)
+      if not users.is_empty() { fail memories.Refusal.in_use(users) }
+      memory.remove(name)
+    }
+  }
+}
+
 fn changed(image: [u8], name: Name, wanted: Change) -> List<u8> {
   // A damaged image is never saved over.
   claim if succeeds { checked_decode(image) succeeds }
@@ -80,19 +103,7 @@ fn changed(image: [u8], name: Name, wanted: Change) -> List<u8> {
   }
 
   var memory = checked_decode(image)
-  match wanted {
-    :add(block) => memory.add(name, block)
-    :add_piece(plan) => {
-      _ = pieces.check(plan, catalogs.decode(memory))
-      memory.add(name, piece_blocks.encode(plan))
-    }
-    :remove => {
-      users = catalogs.decode(memory).users_of(name)
-      if not users.is_empty() { fail memories.Refusal.in_use(users) }
-      memory.remove(name)
-    }
-  }
-
+  apply(edit memory, name, wanted)
   checked_encode(memory)
 }
 

@@ -190,6 +190,7 @@ pub fn knit(passes: [Pass], width: Width, key: Map<Yarn, Text>) -> Pattern? {
     joined(made.passes) == passes and made.chart.width == width and identical(made.chart.key, key)
   }
 
+  claim if result is some(made) { not made.chart.is_flat }
   claim every pattern: Pattern {
     if runs_as(pattern, passes, width) {
       result is some(made)
