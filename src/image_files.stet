@@ -16,6 +16,11 @@ pub fn checked_decode(image: [u8]) -> Memory {
     }
   }
 
+  claim if succeeds {
+    catalogs.decode(result) returns stored
+      and every _, plan in stored.pieces { pieces.can_knit(plan, stored) }
+  }
+
   memory = images.decode(image)
   catalog = catalogs.decode(memory)
   for _, plan in catalog.pieces {
@@ -59,6 +64,11 @@ fn apply(edit memory: Memory, name: Name, wanted: Change) {
     entry.name == name or (old memory).holds(entry.name, entry.block)
   }
 
+  // A piece is refused for room only if it needs more than all the free bytes, holes included.
+  claim if wanted is :add_piece(plan) and fails memories.Refusal(:no_room(needed, free)) {
+    needed == 24 + 23 * plan.bands.size and free == (old memory).free() and needed > free
+  }
+
   match wanted {
     :add(block) => memory.add(name, block)
     :add_piece(plan) => {
@@ -84,7 +94,7 @@ fn changed(image: [u8], name: Name, wanted: Change) -> List<u8> {
       :add(block) => was.has(name) or 20 + block.size > was.free()
       :add_piece(plan) => was.has(name)
         or 24 + 23 * plan.bands.size > was.free()
-        or pieces.check(plan, catalogs.decode(was)) fails _
+        or not pieces.can_knit(plan, catalogs.decode(was))
       :remove => not was.has(name) or not catalogs.decode(was).users_of(name).is_empty()
     }
   }

@@ -27,6 +27,38 @@ pub Flaw is Shown {
   }
 }
 
+// The needle that the pattern's needle 1 falls on. Specs count needles from 1, as a plan does.
+spec fn first_needle(band: Band, pattern_width: Int, width: Int) -> Int {
+  if band.at is some(needle) { needle } else { 1 + (width - pattern_width).floor_div(2) }
+}
+
+spec fn suits(band: Band, width: Int, catalog: Catalog) -> Bool {
+  chart = catalog.patterns.get(band.pattern)?.chart else return false
+  ground = band.ground else return true
+  first = first_needle(band, chart.width, width)
+  first >= 1 and first + chart.width - 1 <= width and any row in chart.rows { row.has(ground) }
+}
+
+spec fn is_named(yarn: Yarn, name: Text, bands: [Band], catalog: Catalog) -> Bool {
+  any band in bands {
+    catalog.patterns.get(band.pattern) is some(pattern) and pattern.chart.key.get(yarn) == name
+  }
+}
+
+// No symbol has two names, and no two symbols have one name.
+spec fn keys_agree(bands: [Band], catalog: Catalog) -> Bool {
+  every yarn: Yarn, name: Text, other: Yarn, other_name: Text {
+    if is_named(yarn, name, bands, catalog) and is_named(other, other_name, bands, catalog) {
+      (yarn == other) == (name == other_name)
+    }
+  }
+}
+
+pub spec fn can_knit(plan: Plan, catalog: Catalog) -> Bool {
+  (every band in plan.bands { suits(band, plan.width, catalog) })
+    and keys_agree(plan.bands, catalog)
+}
+
 // Returns how many needles lie to the left of the pattern's first, which is negative if it's
 // centered on a narrower piece.
 fn offset(band: Band, pattern_width: Width, width: Width) -> Int {
@@ -34,6 +66,8 @@ fn offset(band: Band, pattern_width: Width, width: Width) -> Int {
 }
 
 fn misfit(band: Band, width: Width, catalog: Catalog) -> Misfit? {
+  claim (result is none) == suits(band, width, catalog)
+
   chart = catalog.patterns.get(band.pattern)?.chart else {
     return if catalog.pieces.has(band.pattern) { :is_piece } else { :not_stored }
   }
@@ -45,15 +79,47 @@ fn misfit(band: Band, width: Width, catalog: Catalog) -> Misfit? {
 
 // Joins the patterns' whole keys, from the bottom band up.
 fn joined_key(plan: Plan, catalog: Catalog) -> Map<Yarn, Text> {
+  claim succeeds == keys_agree(plan.bands, catalog)
+  claim if succeeds {
+    every yarn: Yarn, name: Text {
+      (result.get(yarn) == name) == is_named(yarn, name, plan.bands, catalog)
+    }
+  }
+
   var key = Map<Yarn, Text>(), by_name = Map<Text, Yarn>()
-  for band in plan.bands {
-    for yarn, name in catalog.patterns[band.pattern].chart.key {
+  for at, band in plan.bands {
+    invariant every symbol: Yarn, text: Text {
+      (key.get(symbol) == text) == (by_name.get(text) == symbol)
+    }
+
+    invariant every symbol: Yarn, text: Text {
+      (key.get(symbol) == text) == is_named(symbol, text, plan.bands[..at], catalog)
+    }
+
+    own_key = catalog.patterns[band.pattern].chart.key
+    for yarn, name in own_key {
+      invariant every symbol: Yarn, text: Text {
+        (key.get(symbol) == text) == (by_name.get(text) == symbol)
+      }
+
+      invariant every symbol: Yarn, text: Text {
+        (key.get(symbol) == text)
+          == (is_named(symbol, text, plan.bands[..at], catalog)
+            or (own_key.get(symbol) == text and not _rest.has(symbol)))
+      }
+
+      prove is_named(yarn, name, plan.bands, catalog)
       if key.get(yarn) is some(first) {
+        prove is_named(yarn, first, plan.bands, catalog)
         if first != name { fail Flaw.two_names(yarn, first, name) }
         continue
       }
 
-      if by_name.get(name) is some(first) { fail Flaw.shared_name(first, yarn, name) }
+      if by_name.get(name) is some(first) {
+        prove is_named(first, name, plan.bands, catalog)
+        fail Flaw.shared_name(first, yarn, name)
+      }
+
       key[yarn] = name
       by_name[name] = yarn
     }
@@ -64,6 +130,8 @@ fn joined_key(plan: Plan, catalog: Catalog) -> Map<Yarn, Text> {
 
 // Fails unless the plan can be knitted, and returns the names of its patterns' yarns.
 pub fn check(plan: Plan, catalog: Catalog) -> Map<Yarn, Text> {
+  claim succeeds == can_knit(plan, catalog)
+
   // The top band is the first in the plan's text.
   for position, band in reverse plan.bands {
     if misfit(band, plan.width, catalog) is some(reason) {
