@@ -82,6 +82,17 @@ pub fn longer_than(chart: Chart, limit: Size) -> List<Float> {
   find(chart).filter(float => float.length > limit)
 }
 
+// In flat fabric, a float is just a gap between two stitches of one yarn in the row as it's drawn.
+pub proof fn flat_floats_are_gaps(chart: Chart, row: Size, after: Size, length: Size) {
+  require chart.is_flat and row < chart.rows.size and after < chart.width
+
+  spec stitches = chart.rows[row]
+  claim find(chart).has(Float { row, after, length })
+    == (length > 0 and stitches[after + 1..].find(stitches[after]) == length)
+
+  prove every at, yarn in stitches { yarn_at(stitches, at) == yarn }
+}
+
 // If a chart passes, no stitch leaves a strand to snag: its yarn is caught again within the limit.
 // In flat fabric, a yarn's last stitch in a row leaves no strand at all.
 pub proof fn nothing_snags(chart: Chart, limit: Size, row: Size, needle: Size) {

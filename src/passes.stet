@@ -144,6 +144,8 @@ pub fn plan(chart: Chart) -> Pattern {
 // of `orders`. A color that isn't there comes last.
 pub fn plan_in_order(chart: Chart, orders: [List<Yarn>]) -> Pattern {
   require orders.size == chart.rows.size
+  claim identical(result.chart, chart)
+  claim result.has_regular_rows()
 
   var planned = List<List<Pass>>()
   for at, row in chart.rows {

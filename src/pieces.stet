@@ -142,8 +142,38 @@ pub fn check(plan: Plan, catalog: Catalog) -> Map<Yarn, Text> {
   joined_key(plan, catalog)
 }
 
+// The stitch that a band puts on a needle, where `stitches` is a row of its pattern.
+spec fn planned_stitch(band: Band, stitches: [Yarn], width: Int, needle: Int) -> Yarn? {
+  first = first_needle(band, stitches.size, width)
+  if first <= needle < first + stitches.size { return stitches[needle - first] }
+  if band.ground is some(ground) { return ground }
+  if stitches.size == 0 { none } else { stitches[(needle - first).floor_mod(stitches.size)] }
+}
+
+// `knitted` is the band's row `row`, counted from 0.
+spec fn is_band_row(knitted: [Yarn], band: Band, chart: Chart, row: Int) -> Bool {
+  stitches = chart.rows[row.floor_mod(chart.rows.size)]
+  every at, yarn in knitted { planned_stitch(band, stitches, knitted.size, at + 1) == yarn }
+}
+
+// The rows are just those of the bands, each band on top of those before it.
+spec fn are_laid_out(rows: [List<Yarn>], bands: [Band], catalog: Catalog) -> Bool {
+  top = bands.last() else return rows.size == 0
+  pattern = catalog.patterns.get(top.pattern) else return false
+  below = rows.size - top.rows
+  below >= 0
+    and are_laid_out(rows[..below], bands[..bands.size - 1], catalog)
+    and every row in 0..top.rows { is_band_row(rows[below + row], top, pattern.chart, row) }
+}
+
+pub spec fn is_fabric_of(chart: Chart, plan: Plan, catalog: Catalog) -> Bool {
+  chart.is_flat and chart.width == plan.width and are_laid_out(chart.rows, plan.bands, catalog)
+}
+
 // Returns one of the band's rows, counted from 0, at the piece's full width.
 fn band_row(band: Band, chart: Chart, width: Width, row: Size) -> List<Yarn> {
+  claim result.size == width and is_band_row(result, band, chart, row)
+
   stitches = chart.rows[row % chart.rows.size]
   left = offset(band, chart.width, width)
   if band.ground is some(ground) {
@@ -160,8 +190,24 @@ fn yarn_order(pattern: Pattern, row: Size) -> List<Yarn> {
 }
 
 pub fn knit(plan: Plan, catalog: Catalog) -> Pattern {
+  claim succeeds == can_knit(plan, catalog)
+  claim if succeeds {
+    is_fabric_of(result.chart, plan, catalog) and result.has_regular_rows()
+  }
+
+  // The key has just the symbols that are knitted and that some pattern names.
+  claim if succeeds {
+    every yarn: Yarn, name: Text {
+      (result.chart.key.get(yarn) == name)
+        == (is_named(yarn, name, plan.bands, catalog)
+          and result.chart.rows.any(row => row.has(yarn)))
+    }
+  }
+
   var key = check(plan, catalog), rows = List<List<Yarn>>(), orders = List<List<Yarn>>()
-  for band in plan.bands {
+  for at, band in plan.bands {
+    invariant are_laid_out(rows, plan.bands[..at], catalog)
+
     pattern = catalog.patterns[band.pattern]
     rows.append(List.filled_by(band.rows, row => band_row(band, pattern.chart, plan.width, row)))
     orders.append(List.filled_by(band.rows, row => yarn_order(pattern, row)))
