@@ -1,7 +1,9 @@
 // Images on disk. Every change is saved whole or not at all, and runs take turns.
+part proofs/image_files
+
 import io
 import ./blocks
-import ./catalogs
+import ./catalogs { Catalog }
 import ./images
 import ./memories { Block, Memory, MemorySize, Name }
 import ./piece_blocks
@@ -87,6 +89,9 @@ fn changed(image: [u8], name: Name, wanted: Change) -> List<u8> {
   // A damaged image is never saved over.
   claim if succeeds { checked_decode(image) succeeds }
 
+  // Nor is one ever saved.
+  claim if succeeds { checked_decode(result) succeeds }
+
   // A change to a sound image is refused only for its name, for lack of room, or for a piece's
   // sake.
   claim if checked_decode(image) returns was {
@@ -115,6 +120,44 @@ fn changed(image: [u8], name: Name, wanted: Change) -> List<u8> {
   var memory = checked_decode(image)
   apply(edit memory, name, wanted)
   checked_encode(memory)
+}
+
+// The piece has the same plan, and each of its bands has the same pattern.
+spec fn keeps_piece(before: Catalog, after: Catalog, piece: Name) -> Bool {
+  plan = before.pieces.get(piece) else return true
+  after.pieces.get(piece) == plan and every band in plan.bands {
+    before.patterns.get(band.pattern) is some(was)
+      and after.patterns.get(band.pattern) is some(now)
+      and identical(was, now)
+  }
+}
+
+// Whatever else is added, removed or gathered, a piece is knitted from just what it was before.
+pub proof fn pieces_outlast_changes(image: [u8], name: Name, wanted: Change, piece: Name) {
+  require piece != name
+  claim if changed(image, name, wanted) returns saved
+      and checked_decode(image) returns was
+      and checked_decode(saved) returns now
+      and catalogs.decode(was) returns before
+      and catalogs.decode(now) returns after {
+    keeps_piece(before, after, piece)
+  }
+
+  if changed(image, name, wanted) returns saved
+      and checked_decode(image) returns was
+      and checked_decode(saved) returns now
+      and catalogs.decode(was) returns before
+      and catalogs.decode(now) returns after {
+    prove not (was.has(name) and now.has(name))
+    prove every entry in was.entries { entry.name == name or now.holds(entry.name, entry.block) }
+    prove every other: Name {
+      if other != name { keeps_name(before, after, other) }
+    } by {
+      same_block_same_meaning(was, now, other)
+    }
+
+    bands_avoid_changed_name(before, after, name, piece)
+  }
 }
 
 // Returns the image that was saved. If the change is refused, the file is left as it was.

@@ -85,6 +85,14 @@ fn read_plan(file: cli.File) -> WrittenPlan {
 }
 
 fn knit_stored(memory: Memory, name: Name) -> Pattern {
+  claim if succeeds and catalogs.decode(memory) returns catalog {
+    if catalog.pieces.get(name) is some(plan) {
+      pieces.is_fabric_of(result.chart, plan, catalog) and result.has_regular_rows()
+    } else {
+      not result.chart.is_flat
+    }
+  }
+
   block = memory.block_of(name) catch refusal { fail refused(name, refusal) }
   if not piece_blocks.is_piece(block) { return blocks.decode(block) }
   pieces.knit(piece_blocks.decode(block), catalogs.decode(memory)) catch pieces.Flaw(_) {
