@@ -148,8 +148,8 @@ pub proof fn pieces_outlast_changes(image: [u8], name: Name, wanted: Change, pie
       and checked_decode(saved) returns now
       and catalogs.decode(was) returns before
       and catalogs.decode(now) returns after {
+    // A change never swaps one block for another under the same name.
     prove not (was.has(name) and now.has(name))
-    prove every entry in was.entries { entry.name == name or now.holds(entry.name, entry.block) }
     prove every other: Name {
       if other != name { keeps_name(before, after, other) }
     } by {

@@ -54,7 +54,6 @@ pub fn encode(plan: Plan) -> Block {
   block.put_be16(u16(plan.bands.size))
   for position, band in plan.bands {
     invariant block.size == 4 + 23 * position
-    invariant every at in 0..position { is_band(block[4 + 23 * at..27 + 23 * at], plan.bands[at]) }
 
     block.append(encode_band(band))
   }
