@@ -33,7 +33,7 @@
 - The machine can change yarn at either side, so the carriage's direction isn't recorded. Threading the first yarn isn't counted as a change.
 - `passes` and `list` show the passes that are stored. In an image from elsewhere, a row's passes may be in any order, share a yarn or be empty. An empty pass belongs to the row that's not yet finished, so a pattern that ends with one is damaged.
 - A stored note for the yarn that's already threaded is accepted, and isn't shown or counted as a change. `list` counts the yarns that are threaded for some pass.
-- With a right checksum, unused bits that aren't zeros aren't damage. Free space, the bytes after a name's first zero and the bits past a pass's last needle are ignored, and the next change writes the first two as zeros.
+- With a right checksum, unused bits that aren't zeros aren't damage. Free space, the bytes after a name's first zero and the bits past a pass's last needle are ignored, and the next change writes the first two as zeros, except within a piece's block.
 - A stored pattern needn't draw as a chart that `add` accepts. It may name only some of its yarns, give two of them one name, or use `=` without naming it.
 - In a plan, a tab separates words as a space does. A number is digits alone, `at` comes before `on`, and a pattern may be named `needles`, `at` or `on`. A ground may be any symbol that an image can hold.
 - `piece` reports a malformed plan first, then a bad image, a band that doesn't suit its pattern, a clash of keys, a name that's taken, and lack of room. Of several bad lines it gives the first in the file. For too many rows, that's the line where the count from the top passes 2,000.

@@ -1,6 +1,6 @@
 # knit
 
-Packs colorwork charts into the memory image of an invented knitting machine. It turns each row into passes of one color, notes the yarn changes, and reports long floats: the loose strands behind stitches of another color. [FORMAT.md](FORMAT.md) describes the image.
+Packs colorwork charts into the memory image of an invented knitting machine. It turns each row into passes of one color, notes the yarn changes, and reports long floats: the loose strands behind stitches of another color. It also lays out whole pieces from the patterns that it has stored. [FORMAT.md](FORMAT.md) describes the image.
 
 Build it with `stet release -o out/knit`, and put out/ on your PATH.
 
@@ -20,18 +20,41 @@ A line of the key needs a space on each side of its `=`. `=` is a stitch only wh
 
 A chart is also refused if two symbols that its rows use have the same name. Names are trimmed and then compared exactly, so `red`, `Red` and `red 2` all differ.
 
+## Pieces
+A piece is flat fabric that's made of stored patterns. Only its plan is stored, in 24 bytes and 23 more for each band, which includes its directory entry. This is a plan:
+
+    needles 11
+
+    peak 1 at 2
+    bud 3 on .
+    peak 3
+
+The first line gives the width, from 1 to 200. One or more bands follow, and the bottom one is knitted first. Blank lines are ignored. A band is `PATTERN ROWS [at N] [on SYMBOL]`.
+- It knits ROWS rows from the pattern's row 1 upward, starting over as needed. A piece has at most 2,000 rows.
+- The pattern's needle 1 falls on the piece's needle N. Without `at`, the pattern is centered, or half a stitch to the left.
+- The pattern repeats both ways, and is cut off at the edges. With `on` it appears once, and the other needles knit SYMBOL, its ground.
+- A symbol is one yarn throughout, named by whichever pattern names it.
+
+A malformed plan, or a number that's out of range, exits with 2. A plan is refused, with 1, if:
+- a PATTERN isn't stored, or is a piece
+- with `on`, the pattern overhangs an edge, or has no stitch of SYMBOL
+- the patterns' whole keys give one symbol two names, or two symbols one name
+
+Pieces and patterns share one set of names, and `draw`, `passes`, `floats` and `list` work on both. A piece's key has only the symbols that it knits. Each of its rows has one pass for each yarn, in the pattern's order, and a ground that the pattern's row lacks comes last. Its edges don't meet, so none of its floats is across the join. `list` ends its line with `piece`.
+
 ## Commands
 | Command | What it does |
 |-|-|
 | `new IMAGE [--size N]` | makes an empty image of 2,048 bytes, or from 12 to 65,535 |
 | `add IMAGE NAME CHART [--max-float N]` | stores a chart, and warns of long floats |
-| `remove IMAGE NAME` | erases a pattern |
-| `list IMAGE` | shows the patterns, and a map: `D` for the directory, `#` for patterns and `.` for free space |
+| `piece IMAGE NAME PLAN [--max-float N]` | stores a piece, and warns of long floats |
+| `remove IMAGE NAME` | erases a piece, or a pattern that no piece uses |
+| `list IMAGE` | shows the patterns and pieces, and a map: `D` for the directory, `#` for their blocks and `.` for free space |
 | `draw FILE [NAME] [--across N]` | draws a pattern as a chart, with up to 200 repeats |
 | `passes FILE [NAME]` | lists each pass's needles, and the yarn changes |
 | `floats FILE [NAME] [--max-float N]` | lists the floats that pass more than 5 stitches, or N |
 
-FILE is a chart, or an image if a NAME follows. The exit code is 1 for a refusal (no room, or a name that's taken or unknown) or when `floats` lists any, and 2 for a bad command line or file.
+FILE is a chart, or an image if a NAME follows. The exit code is 1 for a refusal (no room, a name that's taken or unknown, a plan that doesn't suit its patterns, or a pattern that's in use) or when `floats` lists any, and 2 for a bad command line or file.
 
 `floats` can't measure a stored pattern that has an empty pass, or two passes of one symbol in the same row. It gives the lowest such row on standard error, and exits with 2 whatever the limit. Only an image that was written elsewhere can hold such a pattern, and it isn't damaged: the other commands work on it, and its other patterns can be measured.
 
@@ -89,19 +112,28 @@ FILE is a chart, or an image if a NAME follows. The exit code is 1 for a refusal
 - The image that's saved after an addition or a removal has that change, and just the other patterns that it had, with the same names and bytes. No pattern overlaps another or the directory, free space is written as zeros, and an image reads back as the memory that was written.
 - An image is only loaded or changed if its header and checksum are right, the patterns that its directory lists are inside it and don't overlap, and every one of them can be knitted, with no byte missing or left over. No bytes can make the decoding of an image or a pattern crash or hang.
 
+**Proved of pieces**
+- A piece has just the rows and stitches that its plan lays out from the stored patterns. Each stitch is knitted by exactly one pass, and a row has one pass for each of its yarns. The key has just the knitted symbols that the patterns name.
+- The floats that are found in a piece are exactly the gaps between two stitches of one yarn in a row. If `floats` exits with 0, no pass carries its yarn behind more stitches than the limit on the way to its next one.
+- A plan reads back from its block, which takes at most 32 bytes and 24 for each band, with its directory entry. No bytes can make the decoding of that block crash or hang.
+- In a sound image, a plan that has been read is refused just for the three reasons under Pieces, a name that's taken, or needing more than all the free bytes, holes included. A removal is refused just when the name isn't stored, or a piece uses it.
+- After anything else is added or removed, and any gathering that takes, a piece has the same plan, and each of its bands has the same pattern.
+- An image is only loaded or changed if all of its pieces keep the rules above.
+
 **Where the proofs stop**
-- They know FORMAT.md through a restatement: `stores` in src/blocks.stet, `Layout.bytes` and `Layout.is_written_as` in src/layouts.stet, and `is_image_of` and `is_listed` in src/images.stet. That doesn't ask for zeros in the unused bits of an image that's loaded.
-- They don't compare a chart with the text that it was read from, and they end before any text is printed. Apart from the rule about `floats` exiting with 0, they don't cover how a command passes its files and names from one proved step to the next.
+- They know FORMAT.md through a restatement: `stores` in src/blocks.stet and src/piece_blocks.stet, `can_knit` and `is_fabric_of` in src/pieces.stet, `Layout.bytes` and `Layout.is_written_as` in src/layouts.stet, and `is_image_of` and `is_listed` in src/images.stet. That doesn't ask for zeros in the unused bits of an image that's loaded.
+- They don't compare a chart or a plan with the text that it was read from, and they end before any text is printed. Apart from the rule about `floats` exiting with 0, they don't cover how a command passes its files and names from one proved step to the next.
 - Apart from decoding, they're about the calls that finish, so they don't rule out a crash.
 
 **Checked on every run**
-- Before anything is saved, the packed pattern is knitted back and compared with its chart, and the new image is read back and compared with the memory.
+- Before anything is saved, the packed pattern is knitted back and compared with its chart, and the new image is read back and compared with the memory. That also checks all of its pieces, so an image with a broken one is never saved.
 
 **Only tested**
-- Reading charts, including which characters can be stitches and which mistake is reported, and all the text that's printed.
+- Reading charts and plans, including which characters can be stitches and which mistake is reported, and all the text that's printed.
 - That the commands save images that are as FORMAT.md says. A model of the machine, which shares no code with the program, knits generated charts of up to 200 needles and 255 yarns from the saved file, and `draw`, `passes` and `list` have to agree with it.
 - That `floats` says it can't measure a pattern only where that search finds a row, and then exits with 2.
-- That the passes are in an order with the fewest yarn changes.
+- The order of a piece's passes and of its key, and its totals in `list`. The same model knits generated pieces from the saved file, amid additions and removals, and `draw`, `passes`, `floats` and `list` have to agree with it.
+- That a chart's passes are in an order with the fewest yarn changes.
 - That a packed pattern has a note only where the yarn changes, and no bit set past its last needle. Both are proved of the steps that make the notes and bits, but not of the finished block.
 - That the checksum notices a flipped bit.
 - That a refusal leaves the file untouched, a crash leaves the old image or the new one, and simultaneous runs take turns.
