@@ -612,6 +612,7 @@ const changes: List<Text> = [
 ]
 
 test "two commands at once act as if one ran after the other" with scenarios {
+  set_time_limit(120s)
   commands = changes + ["list m", "new other"]
   first = each(commands)
   second = each(commands)
