@@ -1,8 +1,7 @@
 # Notes
 
 ## Open questions
-- **Is a band malformed if its PATTERN couldn't be a name, or its SYMBOL couldn't be stored?** Here it is, and exits with 2, as a bad name on the command line does. It could exit with 1 instead, since no such pattern or stitch is stored.
-- **What should `draw --across N` do with a piece, whose edges don't meet?** Here it draws N copies side by side, and `floats` still measures one. It could be refused instead.
+- **What should `add --replace` do if a piece couldn't be knitted from the new chart?** The ticket says that pieces keep their plans and knit the new chart. But it may overhang an edge in a band with `on`, lack that band's ground, or clash with the key of another pattern in the piece. Saving that would break rule 9, and FORMAT.md would call the whole image damaged. So here it's refused, with exit 1, and those pieces have to be removed first.
 
 ## Rules that must always hold
 1. Every stitch in a row is knitted by exactly one pass, in its charted color.
@@ -13,8 +12,10 @@
 6. A crash or a second run never leaves half an image, and a damaged image is never drawn or saved over.
 7. If `floats` exits with 0, no pass that `passes` shows for that pattern or piece carries its yarn behind more stitches than the limit. That counts across a pattern's join, but a piece's edges don't meet.
 8. An image that an earlier version loaded still loads. A pattern that `add` has already stored is drawn, listed and measured as before, even if its chart would now be refused.
-9. A stored piece is always knitted as its plan lays out its patterns, each stitch by exactly one pass, whatever else is added, removed or gathered.
+9. A stored piece is always knitted as its plan lays out its patterns, each stitch by exactly one pass, whatever else is added, replaced, removed or gathered.
 10. The floats found in a piece are exactly those in the flat fabric that `draw` shows.
+11. After a replacement, its name is drawn just as the new chart, and every other pattern is as it was.
+12. A replacement is saved whole or not at all, and one that's refused leaves the image unchanged.
 
 ## Other rules
 - The machine has 200 needles, 16-bit addresses, and 2,048 bytes of memory unless `new` is told otherwise.
@@ -26,7 +27,10 @@
 - In a chart with no key, a line that has `=` is refused for that and not for its width or for a character that isn't a stitch. A mistake on an earlier line is reported first.
 - A shared name is reported only if the chart has no other mistake. The message gives the first line of the key that repeats a used symbol's name for another used symbol, both symbols and the name.
 - A pattern's name is 1 to 16 of A-Z, a-z, 0-9, `-`, `_` and `.`, and case matters.
-- Nothing is replaced: `add` refuses a name that's taken, and `new` a file that exists.
+- Only `add --replace` replaces anything. Otherwise `add` and `piece` refuse a name that's taken, and `new` a file that exists.
+- A replacement is placed, and its room is counted, as if the old pattern had been removed first. So it may move, even if it's the same size.
+- `add --replace` reports a bad chart first, then one with too many yarns or passes, a bad image, a name that's a piece's, lack of room, and pieces that couldn't be knitted. It names all of those pieces, in the directory's order, each with the first reason that `piece` would give.
+- A replacement warns only of its chart's own floats, even if it lengthens a piece's.
 - A stored pattern has at most 255 yarns, since the image counts them in a byte. Their names take memory too.
 - A pattern's bytes, in `list` and in a refusal, include its 20-byte directory entry.
 - A new pattern goes in the highest gap that it fits. Free space is gathered only if there's none, or the directory can't grow.
@@ -36,6 +40,8 @@
 - With a right checksum, unused bits that aren't zeros aren't damage. Free space, the bytes after a name's first zero and the bits past a pass's last needle are ignored, and the next change writes the first two as zeros, except within a piece's block.
 - A stored pattern needn't draw as a chart that `add` accepts. It may name only some of its yarns, give two of them one name, or use `=` without naming it.
 - In a plan, a tab separates words as a space does. A number is digits alone, `at` comes before `on`, and a pattern may be named `needles`, `at` or `on`. A ground may be any symbol that an image can hold.
+- A band is malformed if its PATTERN couldn't be a name, or its SYMBOL couldn't be stored.
+- `draw --across N` shows N copies of a piece side by side, and `floats` measures one.
 - `piece` reports a malformed plan first, then a bad image, a band that doesn't suit its pattern, a clash of keys, a name that's taken, and lack of room. Of several bad lines it gives the first in the file. For too many rows, that's the line where the count from the top passes 2,000.
 - Only the first clash of keys is reported, from the bottom band up. A stored pattern that gives two of its own yarns one name can't be in a piece.
 - A piece's symbol that none of its patterns names is knitted, and left out of the key.
