@@ -73,3 +73,8 @@ pub fn Catalog.users_of(self, pattern: Name) -> List<Name> {
 
   @pieces.keys().filter(name => @pieces[name].bands.any(band => band.pattern == pattern))
 }
+
+pub fn Catalog.with_pattern(take self, name: Name, take pattern: Pattern) -> Catalog {
+  @patterns[name] = pattern
+  self
+}

@@ -142,6 +142,23 @@ pub fn check(plan: Plan, catalog: Catalog) -> Map<Yarn, Text> {
   joined_key(plan, catalog)
 }
 
+pub data BrokenPiece { name: Name, flaw: Flaw }
+
+// Returns the pieces that can't be knitted, in the directory's order.
+pub fn find_broken(catalog: Catalog) -> List<BrokenPiece> {
+  claim every name: Name {
+    result.any(piece => piece.name == name)
+      == (catalog.pieces.get(name) is some(plan) and not can_knit(plan, catalog))
+  }
+
+  var broken = List<BrokenPiece>()
+  for name, plan in catalog.pieces {
+    _ = check(plan, catalog) catch flaw { broken.push(BrokenPiece { name, flaw }) }
+  }
+
+  broken
+}
+
 // The stitch that a band puts on a needle, where `stitches` is a row of its pattern.
 spec fn planned_stitch(band: Band, stitches: [Yarn], width: Int, needle: Int) -> Yarn? {
   first = first_needle(band, stitches.size, width)

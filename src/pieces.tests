@@ -58,6 +58,23 @@ test "keys clash even over a yarn that isn't knitted, and even within one patter
   expect checked(1, "twins 1") fails :shared_name('a', 'b', "tan")
 }
 
+fn broken_if_peak_were(chart: Str) -> List<BrokenPiece> {
+  var catalog = shop()
+  catalog.pieces["yoke"] = plan_of(6, "peak 1 at 2 on #")
+  catalog.pieces["hem"] = plan_of(9, "peak 1 on .\nbud 1")
+  find_broken(catalog.with_pattern("peak", passes.plan(charts.parse(chart))))
+}
+
+test "a new pattern breaks just the pieces that it doesn't suit, in their order" {
+  expect broken_if_peak_were(". = cream\n# = teal\n\n.#.#.") == []
+  expect broken_if_peak_were(".#.#.#")
+    == [BrokenPiece { name: "yoke", flaw: :bad_band(0, "peak", :overhangs) }]
+  expect broken_if_peak_were("o = gold\n. = cream\n\no.") == [
+    BrokenPiece { name: "yoke", flaw: :bad_band(0, "peak", :lacks_ground('#')) },
+    BrokenPiece { name: "hem", flaw: :two_names('o', "red", "gold") },
+  ]
+}
+
 fn drawing(width: Int, bands: Str) -> Text { knit(plan_of(width, bands), shop()).chart.draw() }
 
 fn top_row(width: Int, band: Str) -> Text {
