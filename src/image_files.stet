@@ -7,7 +7,7 @@ import ./catalogs { Catalog }
 import ./images
 import ./memories { Block, Memory, MemorySize, Name }
 import ./piece_blocks
-import ./pieces
+import ./pieces { BrokenPiece }
 import ./plans { Plan }
 
 // One malformed block makes the whole image suspect, whichever pattern was asked for.
@@ -55,7 +55,21 @@ pub fn load(path: Path) -> Memory {
   checked_decode(io.read(path, max_bytes: memories.max_size))
 }
 
-pub type Change = add(Block) | add_piece(Plan) | remove
+pub type Change = add(Block) | replace(Block) | add_piece(Plan) | remove
+
+pub type Irreplaceable = is_piece | would_break(List<BrokenPiece>)
+
+// The block takes the place of the pattern with this name, if there is one.
+fn replace_pattern(edit memory: Memory, name: Name, block: Block) {
+  catalog = catalogs.decode(memory)
+  if catalog.pieces.has(name) { fail Irreplaceable.is_piece }
+  if memory.has(name) { memory.remove(name) }
+  memory.add(name, block)
+
+  // One piece that can't be knitted would spoil the whole image.
+  broken = pieces.find_broken(catalog.with_pattern(name, blocks.decode(block)))
+  if not broken.is_empty() { fail Irreplaceable.would_break(broken) }
+}
 
 fn apply(edit memory: Memory, name: Name, wanted: Change) {
   claim every entry in old memory.entries {
@@ -73,6 +87,7 @@ fn apply(edit memory: Memory, name: Name, wanted: Change) {
 
   match wanted {
     :add(block) => memory.add(name, block)
+    :replace(block) => replace_pattern(edit memory, name, block)
     :add_piece(plan) => {
       _ = pieces.check(plan, catalogs.decode(memory))
       memory.add(name, piece_blocks.encode(plan))
@@ -83,6 +98,12 @@ fn apply(edit memory: Memory, name: Name, wanted: Change) {
       memory.remove(name)
     }
   }
+}
+
+// The bytes that would be free if nothing had this name.
+spec fn free_without(memory: Memory, name: Name) -> Int {
+  others = memory.entries.filter(entry => entry.name != name)
+  memory.size - 12 - others.sum(entry => 20 + entry.block.size)
 }
 
 fn changed(image: [u8], name: Name, wanted: Change) -> List<u8> {
@@ -97,6 +118,10 @@ fn changed(image: [u8], name: Name, wanted: Change) -> List<u8> {
   claim if checked_decode(image) returns was {
     fails == match wanted {
       :add(block) => was.has(name) or 20 + block.size > was.free()
+      :replace(block) => catalogs.decode(was).pieces.has(name)
+        or 20 + block.size > free_without(was, name)
+        or not (blocks.decode(block) returns pattern
+          and pieces.can_knit_all(catalogs.decode(was).with_pattern(name, pattern)))
       :add_piece(plan) => was.has(name)
         or 24 + 23 * plan.bands.size > was.free()
         or not pieces.can_knit(plan, catalogs.decode(was))
@@ -104,12 +129,13 @@ fn changed(image: [u8], name: Name, wanted: Change) -> List<u8> {
     }
   }
 
-  // The named pattern is added or removed, and no other is lost, altered or made up.
+  // The named pattern is added, replaced or removed, and no other is lost, altered or made up.
   claim if succeeds and images.decode(image) returns was {
     images.decode(result) returns now
       and now.size == was.size
       and match wanted {
         :add(block) => now.holds(name, block) and not was.has(name)
+        :replace(block) => now.holds(name, block)
         :add_piece(plan) => now.holds(name, piece_blocks.encode(plan)) and not was.has(name)
         :remove => not now.has(name)
       }

@@ -6,7 +6,7 @@ import ./blocks
 import ./catalogs
 import ./charts { Chart }
 import ./floats
-import ./image_files
+import ./image_files { Irreplaceable }
 import ./images
 import ./layouts
 import ./memories { Memory, MemorySize, Name, Refusal }
@@ -28,7 +28,7 @@ claim never uses images.decode except [image_files.checked_decode, images.is_ima
 // FILE is a chart, or an image if it's followed by a pattern's or a piece's NAME.
 type Command =
   | new(image: cli.File, NewOptions)  // make an empty image
-  | add(image: cli.File, name: Name, chart: cli.File, FloatOptions)  // store a chart
+  | add(image: cli.File, name: Name, chart: cli.File, AddOptions)  // store or --replace a chart
   | piece(image: cli.File, name: Name, plan: cli.File, FloatOptions)  // lay out stored patterns
   | remove(image: cli.File, name: Name)  // erase a pattern or a piece
   | list(image: cli.File)  // show the directory and free space
@@ -38,6 +38,11 @@ type Command =
 
 data NewOptions {
   size: MemorySize = usual_memory_size,  // the machine has N bytes of memory
+}
+
+data AddOptions {
+  replace: Bool,  // if NAME is a stored pattern, take its place, even in the pieces that use it
+  max_float: Size = usual_max_float,  // a float may pass behind N stitches
 }
 
 data DrawOptions {
@@ -62,6 +67,16 @@ fn refused(name: Name, refusal: Refusal) -> Failure {
     :in_use(users) => "{name} can't be removed, since it's used by {users.join(", ")}"
     :no_room(needed, free) =>
       "{name} won't fit: it needs {needed.with_noun("byte")}, with {free.with_commas()} free in all"
+  })
+}
+
+fn not_replaced(name: Name, reason: Irreplaceable) -> Failure {
+  :refused(match reason {
+    :is_piece => "{name} can't be replaced, since it's a piece"
+    :would_break(broken) => {
+      harm = broken.map(piece => "{piece.name} ({piece.flaw})")
+      "{name} can't be replaced, since that would break {harm.join(", ")}"
+    }
   })
 }
 
@@ -127,18 +142,24 @@ fn measurable_chart_in(file: cli.File, stored_as: Name?) -> Chart {
 fn print(text: Str) { io.with_stdout(write => write(text)) }
 
 fn save(image: Path, name: Name, change: image_files.Change) -> List<u8> {
-  image_files.change(image, name, change) catch Refusal(why) { fail refused(name, why) }
+  image_files.change(image, name, change) catch failure {
+    match failure {
+      Refusal(why) => fail refused(name, why)
+      Irreplaceable(why) => fail not_replaced(name, why)
+      else => fail failure
+    }
+  }
 }
 
-fn add_pattern(image: Path, name: Name, chart: Chart, max_float: Size) {
+fn add_pattern(image: Path, name: Name, chart: Chart, options: AddOptions) {
   block = blocks.encode(chart) catch e { fail Failure.refused("{name} won't fit: {e}") }
   reads_back = (blocks.decode(block).chart == chart) catch _ { false }
   if not reads_back {
     panic("the packed pattern doesn't match its chart, so it wasn't stored")
   }
 
-  _ = save(image, name, :add(block))
-  warn_of_floats(name, chart, max_float)
+  _ = save(image, name, if options.replace { :replace(block) } else { :add(block) })
+  warn_of_floats(name, chart, options.max_float)
 }
 
 fn add_piece(image: Path, name: Name, file: cli.File, max_float: Size) {
@@ -192,8 +213,7 @@ fn run(command: Command) -> u8 {
 
   match command {
     :new(image, options) => image_files.create(image.path(), options.size)
-    :add(image, name, chart, options) =>
-      add_pattern(image.path(), name, read_chart(chart), options.max_float)
+    :add(image, name, chart, options) => add_pattern(image.path(), name, read_chart(chart), options)
     :piece(image, name, plan, options) => add_piece(image.path(), name, plan, options.max_float)
     :remove(image, name) => _ = save(image.path(), name, :remove)
     :list(image) => print(reports.directory_table(image_files.load(image.path())))

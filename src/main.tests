@@ -169,7 +169,7 @@ test "an invisible character isn't knitted as a stitch" with scenarios {
 
 fn expect_bad_chart(text: Str, message: Str) {
   write_file("c.txt", text)
-  for command in ["passes", "draw", "floats", "add m c"] {
+  for command in ["passes", "draw", "floats", "add m c", "add --replace m peak"] {
     expect_unchanged("{command} c.txt", failed(2, "c.txt: {message}"))
   }
 }
@@ -240,6 +240,7 @@ const image_commands: List<Text> = [
   "passes m peak",
   "floats m peak",
   "add m checks checks.txt",
+  "add m peak checks.txt --replace",
   "remove m peak",
   "piece m hem hem.txt",
 ]
@@ -842,6 +843,136 @@ test "free space is gathered for a piece, down to the last byte" with scenarios 
         failed(1, "p won't fit: it needs 70 bytes, with 69 free in all"),
       )
     }
+  })
+}
+
+const revised_peak = ". = cream\n# = teal\no = gold\n\n...#..\n..#o#.\n.#####\n"
+
+test "a piece knits the chart that replaces its pattern, and not one that's refused"
+    with scenarios {
+  with_tool(() => {
+    write_file("peak.txt", ". = cream\n# = navy\n\n..#.\n.###\n")
+    write_file("cuff.txt", "needles 10\n\npeak 4\n")
+    write_file("peak2.txt", revised_peak)
+    write_file(
+      "big.txt",
+      ". = cream\n# = navy\n\n" + "{"#.".repeat(24)}\n{".#".repeat(24)}\n".repeat(6),
+    )
+    expect run_command("new m --size 256") == printed("")
+    expect run_command("add m peak peak.txt --replace") == printed("")
+    expect run_command("piece m cuff cuff.txt") == printed("")
+    expect run_command("add m peak peak2.txt --replace") == printed("")
+    expect_unchanged(
+      "add m peak big.txt --replace",
+      failed(1, "peak won't fit: it needs 222 bytes, with 197 free in all"),
+    )
+    expect_unchanged(
+      "add m cuff peak2.txt --replace",
+      failed(1, "cuff can't be replaced, since it's a piece"),
+    )
+
+    expect run_command("draw m peak") == printed(revised_peak)
+    expect run_command("draw m cuff") == printed("""
+      . = cream
+      # = teal
+      o = gold
+
+      ##.#####.#
+      .....#....
+      #...#o#...
+      ##.#####.#
+
+      """)
+    expect run_command("list m") == printed("""
+      name  width  rows  yarns  passes  bytes  address
+      cuff     10     4      3       9     47      197  piece
+      peak      6     3      3       7     67      150
+      [DDDDDDDDDDDDD........................###################........]
+      1 pattern, 1 piece, 130 of 256 bytes free
+
+      """)
+  })
+}
+
+test "a replacement is counted and placed as if the old pattern had been removed" with scenarios {
+  // This fits the old hole, fills it, needs gathering, takes the last byte or is one too many.
+  text = each(
+    checks,
+    peak,
+    peak + "########\n",
+    peak + "########\n".repeat(2),
+    peak + "########\n".repeat(3),
+  )
+  with_image(108, () => {
+    write_file("c.txt", text)
+    expect run_command("add m checks checks.txt") == printed("")
+    before = read_file_bytes("m")
+    write_file("other", before else panic("the image was made"))
+    expect run_command("remove other peak") == printed("")
+
+    result = run_command("add other peak c.txt")
+    expect run_command("add m peak c.txt --replace") == result
+    expect read_file_bytes("m")
+      == if result.exit_code == 0 { read_file_bytes("other") } else { before }
+  })
+}
+
+test "a replacement that would break a piece is refused, with each piece and why" with scenarios {
+  overhang = "peak overhangs an edge of the piece"
+  (text, harm) = each(
+    (".#.#.#\n", "yoke ({overhang})"),
+    ("..\n", "yoke (peak has no stitch of '#')"),
+    ("# = navy\ng = gold\n#g\n", "cuff ('g' is named both \"gold\" and \"green\")"),
+    ("# = red\n#\n", "cuff ('#' and 'o' are both named \"red\")"),
+    ("# = red\n######\n", "cuff ('#' and 'o' are both named \"red\"), yoke ({overhang})"),
+  )
+  with_tool(() => {
+    store_pieces(shop_charts, [
+      ("cuff", cuff),
+      ("hem", "needles 3\npeak 2"),
+      ("yoke", "needles 6\npeak 2 at 2 on #"),
+    ])
+    write_file("c.txt", text)
+    expect_unchanged(
+      "add m peak c.txt --replace",
+      failed(1, "peak can't be replaced, since that would break {harm}"),
+    )
+  })
+}
+
+test "lack of room is reported after a piece's name, and before a broken piece" with scenarios {
+  with_tool(() => {
+    store_pieces(shop_charts, [("cuff", cuff)])
+    write_file("c.txt", "x\n".repeat(1000))
+    expect_unchanged(
+      "add m cuff c.txt --replace",
+      failed(1, "cuff can't be replaced, since it's a piece"),
+    )
+    expect_unchanged(
+      "add m bud c.txt --replace",
+      failed(1, "bud won't fit: it needs 1,031 bytes, with 843 free in all"),
+    )
+  })
+}
+
+test "a replacement warns of its own long floats, and not of a piece's" with scenarios {
+  with_tool(() => {
+    store_pieces(shop_charts, [("cuff", cuff)])
+    expect run_command("add m peak checks.txt --replace") == printed("")
+    expect run_command("floats m cuff").exit_code == 1
+
+    write_file("c.txt", "...#....\n")
+    warning = "warning: peak is stored, but has 1 float longer than 5 stitches (the longest is 7)"
+    expect run_command("add m peak c.txt --replace")
+      == CommandResult { stderr: "knit: {warning}\n" }
+    expect run_command("add m peak c.txt --replace --max-float 7") == printed("")
+  })
+}
+
+test "only add has --replace, and its help says so" with scenarios {
+  with_shop(2048, () => {
+    for help in ["--help", "add --help"] { expect run_command(help).stdout.contains("--replace") }
+    expect run_command("piece m cuff cuff.txt --replace").exit_code == 2
   })
 }
 

@@ -59,6 +59,10 @@ pub spec fn can_knit(plan: Plan, catalog: Catalog) -> Bool {
     and keys_agree(plan.bands, catalog)
 }
 
+pub spec fn can_knit_all(catalog: Catalog) -> Bool {
+  every _, plan in catalog.pieces { can_knit(plan, catalog) }
+}
+
 // Returns how many needles lie to the left of the pattern's first, which is negative if it's
 // centered on a narrower piece.
 fn offset(band: Band, pattern_width: Width, width: Width) -> Int {
