@@ -608,6 +608,7 @@ fn with_hole(scene: fn()) {
 const changes: List<Text> = [
   "add m tall tall.txt",
   "add m more checks.txt",
+  "add m checks tall.txt --replace",
   "remove m checks",
   "piece m hem hem.txt",
 ]
@@ -618,6 +619,16 @@ test "two commands at once act as if one ran after the other" with scenarios {
   first = each(commands)
   second = each(commands)
   with_hole(() => check_concurrent(first, second))
+}
+
+test "a replacement and a piece that it wouldn't suit are never both saved" with scenarios {
+  commands: List<Text> = ["add m checks peak.txt --replace", "piece m yoke yoke.txt"]
+  first = each(0, 1)
+  with_image(300, () => {
+    write_file("yoke.txt", "needles 4\nchecks 2 on a\n")
+    expect run_command("add m checks checks.txt") == printed("")
+    check_concurrent(commands[first], commands[1 - first])
+  })
 }
 
 test "after a kill, a power loss or a disk failure, the image is old or new" with scenarios {
@@ -1087,6 +1098,70 @@ test "whatever is added, removed or gathered, each piece is knitted and shown as
         == was.filter(each => each.name != name).map(fabric_of)
       expect_listed(now)
       for piece in now.filter(each => not each.bands.is_empty()) { expect_piece_shown(piece) }
+    }
+  })
+}
+
+// Returns what the machine would knit if the chart were stored by itself.
+fn knit_alone(name: Str, chart_file: Str) -> Knitted {
+  write_file("alone", images.encode(memories.Memory(450)))
+  expect run_command("add alone {name} {chart_file}").exit_code == 0
+  machine.knit_all(read_file_bytes("alone") else panic("the image was made"))[0]
+}
+
+// Returns the fabric that each name would have with the new pattern, or none if a piece couldn't be
+// knitted.
+fn fabrics_with(pattern: Knitted, others: [Knitted]) -> Map<Text, Knitted>? {
+  stored = others + [pattern]
+  var fabrics = Map<Text, Knitted>()
+  for knitted in stored {
+    fabrics[knitted.name] = if knitted.bands.is_empty() {
+      fabric_of(knitted)
+    } else {
+      try machine.knit_piece(knitted.width, knitted.bands, stored)
+    }
+  }
+
+  fabrics
+}
+
+fn try_any_replacement(edit rng: random.Rng, name: Str, stored: [Knitted]) -> Bool {
+  write_file("c.txt", any_chart(edit rng))
+  pattern = knit_alone(name, "c.txt")
+  others = stored.filter(each => each.name != name)
+  expected = fabrics_with(pattern, others)
+  is_accepted = expected is not none
+    and 12 + (others + [pattern]).sum(each => 20 + each.size) <= 450
+    and stored.all(each => each.name != name or each.bands.is_empty())
+  expect run_command("add m {name} c.txt --replace").exit_code == if is_accepted { 0 } else { 1 }
+  if is_accepted {
+    expect Map.of(knit_image(), each => (each.name, fabric_of(each))) == expected
+    expect run_command("draw m {name}") == run_command("draw c.txt")
+  }
+
+  is_accepted
+}
+
+test "whatever is replaced, each piece is knitted and shown from its plan and the new chart" (
+  seed: u64,
+) with scenarios {
+  with_tool(() => {
+    var rng = random.new(seed)
+    store_any_pattern(seed, size: 450)
+    for step in 0..24 {
+      before = read_file_bytes("m")
+      was = knit_image()
+      names = was.map(each => each.name) + ["n{step}"]
+      name = names[rng.below(names.size)]
+      if step % 3 == 2 {
+        _ = try_any_piece(edit rng, "p{step}", was, 450 - 12 - was.sum(each => 20 + each.size))
+      } else if try_any_replacement(edit rng, name, was) {
+        now = knit_image()
+        expect_listed(now)
+        for piece in now.filter(each => not each.bands.is_empty()) { expect_piece_shown(piece) }
+      } else {
+        expect read_file_bytes("m") == before
+      }
     }
   })
 }
