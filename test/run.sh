@@ -47,6 +47,17 @@ fill_largest_image() {
   expect_exit 0 "$PROGRAM" draw big.img big
   cmp fits.txt out
   expect_exit 0 "$PROGRAM" floats big.img big
+
+  # A replacement has the old pattern's bytes, and no more.
+  cp big.img full.img
+  expect_exit 1 "$PROGRAM" add big.img big over.txt --replace
+  expect_text err "won't fit"
+  cmp big.img full.img
+
+  tr a c < fits.txt > revised.txt
+  expect_exit 0 "$PROGRAM" add big.img big revised.txt --replace
+  expect_exit 0 "$PROGRAM" draw big.img big
+  cmp revised.txt out
 }
 
 fill_largest_image a 65492
@@ -103,3 +114,19 @@ expect_exit 1 "$PROGRAM" remove many.img peak
 expect_text err "$(seq -s ', ' -f 'sweater_front%g' 300)"
 expect_exit 0 "$PROGRAM" list many.img
 expect_text out '1 pattern, 300 pieces, '
+
+# So does a replacement that would break them, and one that suits them reaches the last.
+printf '# = red\n#\n' > red.txt
+printf '# = navy\n#\n' > navy.txt
+printf 'needles 200\npeak 1999\nred 1\n' > back.txt
+expect_exit 0 "$PROGRAM" add many.img red red.txt
+for number in $(seq 300); do
+  expect_exit 0 "$PROGRAM" piece many.img "sweater_back$number" back.txt
+done
+cp many.img before.img
+expect_exit 1 "$PROGRAM" add many.img peak navy.txt --replace
+expect_text err "$(seq -s ', ' -f "sweater_back%g ('#' is named both \"red\" and \"navy\")" 300)"
+cmp many.img before.img
+expect_exit 0 "$PROGRAM" add many.img peak red.txt --replace
+expect_exit 0 "$PROGRAM" floats many.img sweater_back300
+expect_text out 'no floats'
