@@ -75,6 +75,12 @@ pub fn Catalog.users_of(self, pattern: Name) -> List<Name> {
 }
 
 pub fn Catalog.with_pattern(take self, name: Name, take pattern: Pattern) -> Catalog {
+  claim identical(result.pieces, old @pieces)
+  claim identical(result.patterns.get(name), some(old pattern))
+  claim every other: Name {
+    other == name or identical(result.patterns.get(other), (old @patterns).get(other))
+  }
+
   @patterns[name] = pattern
   self
 }

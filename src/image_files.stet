@@ -4,6 +4,7 @@ part proofs/image_files
 import io
 import ./blocks
 import ./catalogs { Catalog }
+import ./charts
 import ./images
 import ./memories { Block, Memory, MemorySize, Name }
 import ./piece_blocks
@@ -85,6 +86,11 @@ fn apply(edit memory: Memory, name: Name, wanted: Change) {
     needed == 24 + 23 * plan.bands.size and free == (old memory).free() and needed > free
   }
 
+  // So is a replacement, and the old pattern's bytes count as free.
+  claim if wanted is :replace(block) and fails memories.Refusal(:no_room(needed, free)) {
+    needed == 20 + block.size and free == free_without(old memory, name) and needed > free
+  }
+
   match wanted {
     :add(block) => memory.add(name, block)
     :replace(block) => replace_pattern(edit memory, name, block)
@@ -158,7 +164,12 @@ spec fn keeps_piece(before: Catalog, after: Catalog, piece: Name) -> Bool {
   }
 }
 
-// Whatever else is added, removed or gathered, a piece is knitted from just what it was before.
+spec fn is_user(catalog: Catalog, piece: Name, pattern: Name) -> Bool {
+  catalog.pieces.get(piece) is some(plan) and any band in plan.bands { band.pattern == pattern }
+}
+
+// Whatever else is added, replaced, removed or gathered, a piece is knitted from just what it was
+// before, unless one of its own patterns is replaced.
 pub proof fn pieces_outlast_changes(image: [u8], name: Name, wanted: Change, piece: Name) {
   require piece != name
   claim if changed(image, name, wanted) returns saved
@@ -166,7 +177,7 @@ pub proof fn pieces_outlast_changes(image: [u8], name: Name, wanted: Change, pie
       and checked_decode(saved) returns now
       and catalogs.decode(was) returns before
       and catalogs.decode(now) returns after {
-    keeps_piece(before, after, piece)
+    keeps_piece(before, after, piece) or (wanted is :replace(_) and is_user(before, piece, name))
   }
 
   if changed(image, name, wanted) returns saved
@@ -174,15 +185,45 @@ pub proof fn pieces_outlast_changes(image: [u8], name: Name, wanted: Change, pie
       and checked_decode(saved) returns now
       and catalogs.decode(was) returns before
       and catalogs.decode(now) returns after {
-    // A change never swaps one block for another under the same name.
-    prove not (was.has(name) and now.has(name))
+    // Only a replacement swaps one block for another under the same name.
+    prove wanted is :replace(_) or not (was.has(name) and now.has(name))
     prove every other: Name {
       if other != name { keeps_name(before, after, other) }
     } by {
       same_block_same_meaning(was, now, other)
     }
 
-    bands_avoid_changed_name(before, after, name, piece)
+    if wanted is not :replace(_) { bands_avoid_changed_name(before, after, name, piece) }
+  }
+}
+
+// After a replacement, the name has just the customer's chart. Every other pattern is as it was,
+// and every piece has the same plan and can still be knitted.
+pub proof fn replaces_just_one_pattern(image: [u8], name: Name, text: Str, other: Name) {
+  claim if charts.parse(text) returns chart
+      and blocks.encode(chart) returns block
+      and changed(image, name, :replace(block)) returns saved
+      and checked_decode(image) returns was
+      and checked_decode(saved) returns now
+      and catalogs.decode(was) returns before
+      and catalogs.decode(now) returns after {
+    after.patterns.get(name) is some(pattern)
+      and identical(pattern.chart, chart)
+      and (other == name or keeps_name(before, after, other))
+      and after.pieces.get(other) == before.pieces.get(other)
+      and pieces.can_knit_all(after)
+  }
+
+  if charts.parse(text) returns chart
+      and blocks.encode(chart) returns block
+      and changed(image, name, :replace(block)) returns saved
+      and checked_decode(image) returns was
+      and checked_decode(saved) returns now {
+    blocks.reads_back(text)
+    if other != name {
+      same_block_same_meaning(was, now, other)
+      same_block_same_meaning(now, was, other)
+    }
   }
 }
 

@@ -148,15 +148,24 @@ pub fn check(plan: Plan, catalog: Catalog) -> Map<Yarn, Text> {
 
 pub data BrokenPiece { name: Name, flaw: Flaw }
 
+spec fn is_broken(name: Name, catalog: Catalog) -> Bool {
+  catalog.pieces.get(name) is some(plan) and not can_knit(plan, catalog)
+}
+
 // Returns the pieces that can't be knitted, in the directory's order.
 pub fn find_broken(catalog: Catalog) -> List<BrokenPiece> {
   claim every name: Name {
-    result.any(piece => piece.name == name)
-      == (catalog.pieces.get(name) is some(plan) and not can_knit(plan, catalog))
+    result.any(piece => piece.name == name) == is_broken(name, catalog)
   }
+
+  claim result.is_empty() == can_knit_all(catalog)
 
   var broken = List<BrokenPiece>()
   for name, plan in catalog.pieces {
+    invariant every done: Name {
+      broken.any(piece => piece.name == done) == (not _rest.has(done) and is_broken(done, catalog))
+    }
+
     _ = check(plan, catalog) catch flaw { broken.push(BrokenPiece { name, flaw }) }
   }
 
