@@ -113,43 +113,53 @@ FILE is a chart, or an image if a NAME follows. The exit code is 1 for a refusal
     5 rows, 11 passes, 6 yarn changes
 
 ## How sure it is
-**Proved**
+**Proved of patterns**
 - A chart that's accepted has `=` as a stitch only if its key names it, and no two of its yarns have the same name.
 - Every stitch is knitted by exactly one pass, in its charted color. That holds for the passes that are planned for a chart, and for those that a machine makes by following a packed pattern's notes and needle bits.
 - A chart that has been read and packed unpacks to the same stitches, and the same key in the same order. A pattern that was written elsewhere by FORMAT.md unpacks to its own passes.
-- The floats that are found are exactly those in fabric that repeats the chart from side to side, each listed once, and one counts as crossing the join just when its ends are in different repeats.
-- If `floats` exits with 0, no pass of the pattern that it read carries its yarn behind more stitches than the limit, counting across the join. That holds for stored passes, and for those that are planned for a chart.
-- The search for an empty pass or a split yarn finds the lowest row that has one, and the passes that are planned for a chart never do.
-- Packing refuses a chart just when it has over 255 yarns or 65,535 passes. Without `--replace`, a packed pattern is refused just when its name is taken or it needs more than all the free bytes, holes included. The memory is then unchanged, and the refusal has the right reason and numbers.
-- The image that's saved after an addition, a replacement or a removal has that change, and just the other patterns that it had, with the same names and bytes. No pattern overlaps another or the directory, free space is written as zeros, and an image reads back as the memory that was written.
-- An image is only loaded or changed if its header and checksum are right, the patterns that its directory lists are inside it and don't overlap, and every one of them can be knitted, with no byte missing or left over. No bytes can make the decoding of an image or a pattern crash or hang.
+- A chart can be packed unless it has over 255 yarns or 65,535 passes.
+
+**Proved of floats**
+- The floats that are found in a pattern are exactly the gaps between two stitches of one yarn in a row, with the pattern repeated from side to side. Each is listed once, and counts as crossing the join just when its ends are in different repeats.
+- In a piece, they're exactly those gaps between its two edges.
+- If `floats` exits with 0, no pass of the pattern or piece that it read skips more needles than the limit between two of its stitches. For a pattern, that counts across the join. Strands from one row to another aren't measured.
+- The search for a row that `floats` can't measure finds the lowest one that has an empty pass, or two passes of one symbol. The passes that are planned for a chart or a piece never make such a row.
+
+**Proved of images**
+- Without `--replace`, a packed pattern is refused just when its name is taken, or it needs more than all the free bytes, holes included. The refusal has the right reason and numbers.
+- A removal is refused just when the name isn't stored, or a piece uses it.
+- The image that's saved after an addition, a replacement or a removal has that change. Every other pattern and piece keeps its name and bytes, and none is made up.
+- No pattern or piece overlaps another or the directory. Free space is written as zeros, and an image reads back as it was written.
+- An image is only loaded or changed if it's sound. Its header and checksum are right, its blocks are inside it and don't overlap, and every pattern and piece can be knitted, with no byte missing or left over.
+- No bytes can cause a crash or a hang while a header, a directory or a block is decoded.
 
 **Proved of pieces**
 - A piece has just the rows and stitches that its plan lays out from the stored patterns. Each stitch is knitted by exactly one pass, and a row has one pass for each of its yarns. The key has just the knitted symbols that the patterns name.
-- The floats that are found in a piece are exactly the gaps between two stitches of one yarn in a row. If `floats` exits with 0, no pass carries its yarn behind more stitches than the limit on the way to its next one.
-- A plan reads back from its block, which takes at most 32 bytes and 24 for each band, with its directory entry. No bytes can make the decoding of that block crash or hang.
-- In a sound image, a plan that has been read is refused just for the three reasons under Pieces, a name that's taken, or needing more than all the free bytes, holes included. A removal is refused just when the name isn't stored, or a piece uses it.
-- After anything else is added or removed, and any gathering that takes, a piece has the same plan, and each of its bands has the same pattern. So it does after a pattern that it doesn't use is replaced.
-- An image is only loaded or changed if all of its pieces keep the rules above.
+- A stored plan reads back the same, and takes 24 bytes and 23 more for each band.
+- A plan that has been read is refused just for the three reasons under Pieces, a name that's taken, or needing more than all the free bytes, holes included.
+- A piece keeps its plan and its patterns when anything else is added or removed, when free space is gathered, and when a pattern that it doesn't use is replaced.
 
 **Proved of replacements**
 - In the image that's saved, NAME unpacks to just the new chart, with its key. Every other pattern is as it was, and every piece has the same plan and can be knitted.
-- In a sound image, a packed pattern is refused just when NAME is a piece, it needs more than all the free bytes and the old pattern's, or some piece couldn't be knitted with it. A refusal for room has the right numbers.
+- A packed pattern is refused just when NAME is a piece, it needs more than all the free bytes and the old pattern's, or some piece couldn't be knitted with it. A refusal for room has the right numbers.
 
 **Where the proofs stop**
-- They know FORMAT.md through a restatement: `stores` in src/blocks.stet and src/piece_blocks.stet, `can_knit` and `is_fabric_of` in src/pieces.stet, `Layout.bytes` and `Layout.is_written_as` in src/layouts.stet, and `is_image_of` and `is_listed` in src/images.stet. That doesn't ask for zeros in the unused bits of an image that's loaded.
-- They don't compare a chart or a plan with the text that it was read from, and they end before any text is printed. Apart from the rule about `floats` exiting with 0, they don't cover how a command passes its files and names from one proved step to the next.
-- Apart from decoding, they're about the calls that finish, so they don't rule out a crash.
+- The rules about refusals are for a sound image that can be read and saved.
+- The proofs don't compare a chart or a plan with the text that it was read from, and they end before any text is printed.
+- They don't cover how a command passes its files, names and options from one proved step to the next. So it's only tested that `draw`, `passes` and `floats` pick the right pattern from an image.
+- Apart from decoding, they don't rule out a crash or a hang. That includes the rest of loading an image, where its pieces are checked against its patterns.
+- They rely on a restatement of FORMAT.md in the code, which lets an image that's loaded have anything in its unused bits. It's `stores` in src/blocks.stet and src/piece_blocks.stet, `can_knit` and `is_fabric_of` in src/pieces.stet, `Layout.bytes` and `Layout.is_written_as` in src/layouts.stet, and `is_image_of` and `is_listed` in src/images.stet.
 
-**Checked on every run**
-- Before anything is saved, the packed pattern is knitted back and compared with its chart, and the new image is read back and compared with the memory. That also checks all of its pieces, so an image with a broken one is never saved.
+**Checked before every save**
+- A packed pattern is knitted back and compared with its chart. The new image is read back, which checks all of its pieces, and compared with what it should hold. If a check fails, the command crashes and saves nothing.
 
 **Only tested**
-- Reading charts and plans, including which characters can be stitches and which mistake is reported, and all the text that's printed.
+- Reading charts and plans, including which characters can be stitches and which mistake is reported, and all the text that's printed, including the warnings of long floats.
+- Which reason is given when a plan, a removal or a replacement is refused for something other than room.
 - That the commands save images that are as FORMAT.md says. A model of the machine, which shares no code with the program, knits generated charts of up to 200 needles and 255 yarns from the saved file, and `draw`, `passes` and `list` have to agree with it.
-- That `floats` says it can't measure a pattern only where that search finds a row, and then exits with 2.
+- That `floats` says it can't measure a pattern only if it has an empty pass or two passes of one symbol in a row, and then exits with 2.
 - The order of a piece's passes and of its key, and its totals in `list`. The same model knits generated pieces from the saved file, amid additions and removals, and `draw`, `passes`, `floats` and `list` have to agree with it.
-- That a replacement is placed as if the old pattern had been removed first, and which reason is given if it's refused. The same model knits the pieces after generated replacements.
+- That a replacement is placed as if the old pattern had been removed first. The same model knits the pieces after generated replacements.
 - That a chart's passes are in an order with the fewest yarn changes.
 - That a packed pattern has a note only where the yarn changes, and no bit set past its last needle. Both are proved of the steps that make the notes and bits, but not of the finished block.
 - That the checksum notices a flipped bit.
