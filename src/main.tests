@@ -26,6 +26,10 @@ fn failed(exit_code: u8, message: Str) -> CommandResult {
   CommandResult { exit_code, stderr: "knit: {message}\n" }
 }
 
+fn warned(warnings: [Text]) -> CommandResult {
+  CommandResult { stderr: warnings.map(warning => "knit: warning: {warning}\n").join("") }
+}
+
 test "draw shows a chart, and its repeats" with scenarios {
   with_tool(() => {
     expect run_command("draw peak.txt") == printed(peak)
@@ -977,6 +981,15 @@ test "a replacement warns of its own long floats, and not of a piece's" with sce
     expect run_command("add m peak c.txt --replace")
       == CommandResult { stderr: "knit: {warning}\n" }
     expect run_command("add m peak c.txt --replace --max-float 7") == printed("")
+  })
+}
+
+test "a replacement warns of a long float that it gives a piece" with scenarios {
+  with_tool(() => {
+    store_pieces([("p", ".#.#.#.\n#.#.#.#\n")], [("cuff", "needles 11\n\np 2 on .\n")])
+    write_file("p2.txt", "#######\n#.#.#.#\n")
+    expect run_command("add m p p2.txt --replace")
+      == warned(["cuff is stored, but has 1 float longer than 5 stitches (the longest is 7)"])
   })
 }
 
