@@ -526,7 +526,10 @@ fn store_any_pattern(seed: u64, size: MemorySize = 200) {
 fn strands(knitted: Knitted) -> List<Int> {
   knitted.passes.flat_map(pass => {
     first = pass.needles.find('1') else return List<Int>()
-    "{pass.needles[first + 1..]}{pass.needles[..first]}".split('1').map(gap => gap.size)
+    gaps = "{pass.needles[first + 1..]}{pass.needles[..first]}".split('1').map(gap => gap.size)
+
+    // The last gap is across the join, which a piece doesn't have.
+    if knitted.bands.is_empty() { gaps } else { copy gaps[..gaps.size - 1] }
   })
 }
 
@@ -1176,5 +1179,74 @@ test "whatever is replaced, each piece is knitted and shown from its plan and th
         expect read_file_bytes("m") == before
       }
     }
+  })
+}
+
+// One command, and what the machine knits from the image before and after it.
+data Attempt {
+  action: Action,
+  name: Text,
+  max_float: Int,
+  result: CommandResult,
+  was: List<Knitted>,
+  now: List<Knitted>,
+}
+
+type Action = add | replace | piece | remove
+
+// The names differ by a slip of the hand, and are few enough that most are soon taken.
+fn for_any_changes(seed: u64, check: fn(Attempt)) {
+  names: List<Text> = ["hand", "Hand", "hand.", "rib", "Rib", "ribs", "rib2"]
+  actions: List<Action> = [:add, :replace, :replace, :piece, :piece, :piece, :remove]
+  with_tool(() => {
+    var rng = random.new(seed)
+    store_any_pattern(seed, size: 600)
+    for _ in 0..40 {
+      action = actions[rng.below(actions.size)]
+      name = names[rng.below(names.size)]
+      max_float = rng.below(7)
+      was = knit_image()
+      width = 1 + rng.below(16)
+      bands = List.filled_by(1 + rng.below(2), _ => any_band(edit rng, width, was))
+      write_file("p.txt", "needles {width}\n{bands.map(band_line).join("\n")}")
+      write_file("c.txt", any_chart(edit rng))
+      result = run_command(match action {
+        :add => "add m {name} c.txt --max-float {max_float}"
+        :replace => "add m {name} c.txt --replace --max-float {max_float}"
+        :piece => "piece m {name} p.txt --max-float {max_float}"
+        :remove => "remove m {name}"
+      })
+
+      check(Attempt { action, name, max_float, result, was, now: knit_image() })
+    }
+  })
+}
+
+fn float_warning(knitted: Knitted, limit: Int) -> Text? {
+  long = strands(knitted).filter(length => length > limit)
+  summary = "{long.size.with_noun("float")} longer than {limit.with_noun("stitch", "stitches")}"
+  "{knitted.name} is stored, but has {summary} (the longest is {try long.max()})"
+}
+
+test "a command warns of long floats in just the patterns and pieces that it stores or alters" (
+  seed: u64,
+) with scenarios {
+  for_any_changes(seed, attempt => {
+    Attempt { name, max_float, result, was, now, .. } = attempt
+    if result.exit_code != 0 {
+      expect not result.stderr.contains("warning")
+      return
+    }
+
+    // However it came about, no new fabric snags without a warning.
+    for knitted in now {
+      if was.any(each => each.name == knitted.name and each.rows == knitted.rows) { continue }
+      warning = float_warning(knitted, max_float) else continue
+      expect result.stderr.contains("warning: {warning}")
+    }
+
+    named = now.filter(each => each.name == name)
+    users = now.filter(each => each.bands.any(band => band.pattern == name))
+    expect result == warned((named + users).filter_map(each => float_warning(each, max_float)))
   })
 }
