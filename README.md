@@ -52,7 +52,7 @@ A replacement is refused, with 1, and the old pattern stays, if:
 - the chart won't fit, even with the old pattern's bytes
 - a piece's plan would be refused with the new chart, for a reason under Pieces. The message names each such piece, and says why
 
-It warns only of the chart's own long floats, so run `floats` on the pieces that use it.
+A replacement warns of the chart's own long floats, and then of those in each piece that uses NAME, in the directory's order. All of a piece's floats count, old or new, by this command's `--max-float`. That can take as long as running `floats` on each of those pieces.
 
 ## Commands
 | Command | What it does |

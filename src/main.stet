@@ -3,7 +3,7 @@ import cli
 import io
 import system
 import ./blocks
-import ./catalogs
+import ./catalogs { Catalog }
 import ./charts { Chart }
 import ./floats
 import ./image_files { Irreplaceable }
@@ -13,7 +13,7 @@ import ./memories { Memory, MemorySize, Name, Refusal }
 import ./passes { Pattern }
 import ./piece_blocks
 import ./pieces
-import ./plans { WrittenPlan }
+import ./plans { Plan, WrittenPlan }
 import ./reports
 
 const usual_max_float = 5
@@ -99,6 +99,10 @@ fn read_plan(file: cli.File) -> WrittenPlan {
   plans.parse(text) catch e { fail Failure.unusable_file("{file.text()}: {e}") }
 }
 
+fn knit_piece(stored: Plan, catalog: Catalog) -> Pattern {
+  pieces.knit(stored, catalog) catch _ { panic("an image's pieces are checked as it's loaded") }
+}
+
 fn knit_stored(memory: Memory, name: Name) -> Pattern {
   claim if succeeds and catalogs.decode(memory) returns catalog {
     if catalog.pieces.get(name) is some(plan) {
@@ -110,9 +114,7 @@ fn knit_stored(memory: Memory, name: Name) -> Pattern {
 
   block = memory.block_of(name) catch refusal { fail refused(name, refusal) }
   if not piece_blocks.is_piece(block) { return blocks.decode(block) }
-  pieces.knit(piece_blocks.decode(block), catalogs.decode(memory)) catch pieces.Flaw(_) {
-    panic("an image's pieces are checked as it's loaded")
-  }
+  knit_piece(piece_blocks.decode(block), catalogs.decode(memory))
 }
 
 fn read_stored(image: cli.File, name: Name) -> Pattern {
@@ -158,8 +160,11 @@ fn add_pattern(image: Path, name: Name, chart: Chart, options: AddOptions) {
     panic("the packed pattern doesn't match its chart, so it wasn't stored")
   }
 
-  _ = save(image, name, if options.replace { :replace(block) } else { :add(block) })
+  saved = save(image, name, if options.replace { :replace(block) } else { :add(block) })
   warn_of_floats(name, chart, options.max_float)
+  if options.replace {
+    warn_of_floats_in_users(name, image_files.checked_decode(saved), options.max_float)
+  }
 }
 
 fn add_piece(image: Path, name: Name, file: cli.File, max_float: Size) {
@@ -178,6 +183,13 @@ fn warn_of_floats(name: Name, chart: Chart, max_float: Size) {
     io.print_error(
       "knit: warning: {name} is stored, but has {reports.float_summary(chart, max_float)}"
     )
+  }
+}
+
+fn warn_of_floats_in_users(pattern: Name, memory: Memory, max_float: Size) {
+  catalog = catalogs.decode(memory)
+  for piece in catalog.users_of(pattern) {
+    warn_of_floats(piece, knit_piece(catalog.pieces[piece], catalog).chart, max_float)
   }
 }
 

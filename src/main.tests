@@ -973,16 +973,21 @@ test "lack of room is reported after a piece's name, and before a broken piece" 
   })
 }
 
-test "a replacement warns of its own long floats, and not of a piece's" with scenarios {
+test "a replacement warns of its own long floats, and then of its pieces', old or new"
+    with scenarios {
+  one = "is stored, but has 1 float longer than 5 stitches (the longest is 7)"
   with_tool(() => {
-    store_pieces(shop_charts, [("cuff", cuff)])
-    expect run_command("add m peak checks.txt --replace") == printed("")
-    expect run_command("floats m cuff").exit_code == 1
+    store_pieces(shop_charts, [
+      ("yoke", "needles 12\npeak 1 at 1"),
+      ("hem", "needles 9\nbud 3 on ."),
+      ("cuff", cuff),
+    ])
+    expect run_command("add m peak checks.txt --replace") == warned(["cuff {one}"])
+    for piece in ["hem", "cuff"] { expect run_command("floats m {piece}").exit_code == 1 }
 
     write_file("c.txt", "...#....\n")
-    warning = "warning: peak is stored, but has 1 float longer than 5 stitches (the longest is 7)"
     expect run_command("add m peak c.txt --replace")
-      == CommandResult { stderr: "knit: {warning}\n" }
+      == warned(["peak {one}", "yoke {one}", "cuff {one}"])
     expect run_command("add m peak c.txt --replace --max-float 7") == printed("")
   })
 }

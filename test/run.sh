@@ -130,3 +130,8 @@ cmp many.img before.img
 expect_exit 0 "$PROGRAM" add many.img peak red.txt --replace
 expect_exit 0 "$PROGRAM" floats many.img sweater_back300
 expect_text out 'no floats'
+
+# One that gives them all long floats warns of each, in the directory's order.
+expect_exit 0 "$PROGRAM" add many.img peak peak.txt --replace
+{ echo peak; seq -f 'sweater_front%g' 300; seq -f 'sweater_back%g' 300; } > names
+cut -d ' ' -f 3 err | diff names -
