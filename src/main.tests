@@ -1001,6 +1001,19 @@ test "a replacement warns of a long float that it gives a piece" with scenarios 
   })
 }
 
+test "a mistyped name is added, with a warning that nothing was replaced" with scenarios {
+  with_image(200, () => {
+    expect run_command("add m Peak checks.txt --replace")
+      == warned(["Peak is new, so nothing was replaced"])
+    expect run_command("draw m Peak") == printed(checks)
+    expect run_command("draw m peak") == printed(peak)
+    expect run_command("add m peek peak.txt --replace") == warned([
+      "peek is new, so nothing was replaced",
+      "peek is stored, but has 1 float longer than 5 stitches (the longest is 7)",
+    ])
+  })
+}
+
 test "only add has --replace, and its help says so" with scenarios {
   with_shop(2048, () => {
     for help in ["--help", "add --help"] { expect run_command(help).stdout.contains("--replace") }
