@@ -638,6 +638,16 @@ test "a replacement and a piece that it wouldn't suit are never both saved" with
   })
 }
 
+test "of several replacements of a new name at once, just one says that it's new" with scenarios {
+  with_image(200, () => {
+    scenarios.set_disk_fault(:slow(1s))
+    runs = List.filled_by(3, _ => scenarios.start_command("add m checks checks.txt --replace"))
+    for process in runs { expect process.wait_for_exit(1m) == 0 }
+    expect runs.map(process => process.stderr()).join("")
+      == "knit: warning: checks is new, so nothing was replaced\n"
+  })
+}
+
 test "after a kill, a power loss or a disk failure, the image is old or new" with scenarios {
   command = each(changes + ["new other"])
   with_hole(() => check_all_or_nothing(command))
@@ -1246,11 +1256,11 @@ fn float_warning(knitted: Knitted, limit: Int) -> Text? {
   "{knitted.name} is stored, but has {summary} (the longest is {try long.max()})"
 }
 
-test "a command warns of long floats in just the patterns and pieces that it stores or alters" (
+test "a command warns just of replacing nothing, and of long floats in what it stores or alters" (
   seed: u64,
 ) with scenarios {
   for_any_changes(seed, attempt => {
-    Attempt { name, max_float, result, was, now, .. } = attempt
+    Attempt { action, name, max_float, result, was, now } = attempt
     if result.exit_code != 0 {
       expect not result.stderr.contains("warning")
       return
@@ -1265,6 +1275,11 @@ test "a command warns of long floats in just the patterns and pieces that it sto
 
     named = now.filter(each => each.name == name)
     users = now.filter(each => each.bands.any(band => band.pattern == name))
-    expect result == warned((named + users).filter_map(each => float_warning(each, max_float)))
+    var warnings = (named + users).filter_map(each => float_warning(each, max_float))
+    if action is :replace and now.size > was.size {
+      warnings.insert(0, "{name} is new, so nothing was replaced")
+    }
+
+    expect result == warned(warnings)
   })
 }
