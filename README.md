@@ -45,7 +45,9 @@ Pieces and patterns share one set of names, and `draw`, `passes`, `floats` and `
 ## Replacing a pattern
     knit add shop.img peak peak2.txt --replace
 
-If NAME is a stored pattern, the chart takes its place, and may have another width, height or key. Pieces that use NAME keep their plans, and knit the new chart from then on. Room is counted, and the chart is placed, as if the old pattern had been removed first. If NAME isn't stored, the chart is added as usual.
+If NAME is a stored pattern, the chart takes its place, and may have another width, height or key. Pieces that use NAME keep their plans, and knit the new chart from then on. Room is counted, and the chart is placed, as if the old pattern had been removed first. If NAME isn't stored, the chart is added as usual, and this comes before any warning of floats:
+
+    knit: warning: Peak is new, so nothing was replaced
 
 A replacement is refused, with 1, and the old pattern stays, if:
 - NAME is a piece

@@ -58,6 +58,9 @@ pub fn load(path: Path) -> Memory {
 
 pub type Change = add(Block) | replace(Block) | add_piece(Plan) | remove
 
+// The image after a change, what it holds, and whether the change's name was free before.
+pub data Outcome { image: List<u8>, memory: Memory, is_new_name: Bool }
+
 pub type Irreplaceable = is_piece | would_break(List<BrokenPiece>)
 
 // The block takes the place of the pattern with this name, if there is one.
@@ -112,12 +115,16 @@ spec fn free_without(memory: Memory, name: Name) -> Int {
   memory.size - 12 - others.sum(entry => 20 + entry.block.size)
 }
 
-fn changed(image: [u8], name: Name, wanted: Change) -> List<u8> {
+fn changed(image: [u8], name: Name, wanted: Change) -> Outcome {
   // A damaged image is never saved over.
   claim if succeeds { checked_decode(image) succeeds }
 
   // Nor is one ever saved.
-  claim if succeeds { checked_decode(result) succeeds }
+  claim if succeeds {
+    checked_decode(result.image) returns now and now == result.memory
+  }
+
+  claim if succeeds { result.is_new_name == not checked_decode(image).has(name) }
 
   // A change to a sound image is refused only for its name, for lack of room, or for a piece's
   // sake.
@@ -137,7 +144,7 @@ fn changed(image: [u8], name: Name, wanted: Change) -> List<u8> {
 
   // The named pattern is added, replaced or removed, and no other is lost, altered or made up.
   claim if succeeds and images.decode(image) returns was {
-    images.decode(result) returns now
+    images.decode(result.image) returns now
       and now.size == was.size
       and match wanted {
         :add(block) => now.holds(name, block) and not was.has(name)
@@ -150,8 +157,9 @@ fn changed(image: [u8], name: Name, wanted: Change) -> List<u8> {
   }
 
   var memory = checked_decode(image)
+  is_new_name = not memory.has(name)
   apply(edit memory, name, wanted)
-  checked_encode(memory)
+  Outcome { image: checked_encode(memory), memory, is_new_name }
 }
 
 // The piece has the same plan, and each of its bands has the same pattern.
@@ -174,7 +182,7 @@ pub proof fn pieces_outlast_changes(image: [u8], name: Name, wanted: Change, pie
   require piece != name
   claim if changed(image, name, wanted) returns saved
       and checked_decode(image) returns was
-      and checked_decode(saved) returns now
+      and checked_decode(saved.image) returns now
       and catalogs.decode(was) returns before
       and catalogs.decode(now) returns after {
     keeps_piece(before, after, piece) or (wanted is :replace(_) and is_user(before, piece, name))
@@ -182,7 +190,7 @@ pub proof fn pieces_outlast_changes(image: [u8], name: Name, wanted: Change, pie
 
   if changed(image, name, wanted) returns saved
       and checked_decode(image) returns was
-      and checked_decode(saved) returns now
+      and checked_decode(saved.image) returns now
       and catalogs.decode(was) returns before
       and catalogs.decode(now) returns after {
     // Only a replacement swaps one block for another under the same name.
@@ -204,7 +212,7 @@ pub proof fn replaces_just_one_pattern(image: [u8], name: Name, text: Str, other
       and blocks.encode(chart) returns block
       and changed(image, name, :replace(block)) returns saved
       and checked_decode(image) returns was
-      and checked_decode(saved) returns now
+      and checked_decode(saved.image) returns now
       and catalogs.decode(was) returns before
       and catalogs.decode(now) returns after {
     after.patterns.get(name) is some(pattern)
@@ -218,7 +226,7 @@ pub proof fn replaces_just_one_pattern(image: [u8], name: Name, text: Str, other
       and blocks.encode(chart) returns block
       and changed(image, name, :replace(block)) returns saved
       and checked_decode(image) returns was
-      and checked_decode(saved) returns now {
+      and checked_decode(saved.image) returns now {
     blocks.reads_back(text)
     if other != name {
       same_block_same_meaning(was, now, other)
@@ -227,19 +235,22 @@ pub proof fn replaces_just_one_pattern(image: [u8], name: Name, text: Str, other
   }
 }
 
-// Returns the image that was saved. If the change is refused, the file is left as it was.
-pub fn change(path: Path, name: Name, wanted: Change) -> List<u8> {
+// If the change is refused, the file is left as it was.
+pub fn change(path: Path, name: Name, wanted: Change) -> Outcome {
   claim never uses files except [io.update]
 
-  var latest = List<u8>()
+  var latest: Outcome? = none
   io.update(path, max_bytes: memories.max_size, contents => {
     claim if succeeds {
-      contents is some(image) and changed(image, name, wanted) returns saved and result == saved
+      contents is some(image)
+        and changed(image, name, wanted) returns saved
+        and result == saved.image
     }
 
-    latest = changed(contents else fail io.error(path, :missing), name, wanted)
-    latest
+    outcome = changed(contents else fail io.error(path, :missing), name, wanted)
+    latest = outcome
+    outcome.image
   })
 
-  latest
+  latest else panic("an update only succeeds once it has something to save")
 }

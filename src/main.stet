@@ -143,7 +143,7 @@ fn measurable_chart_in(file: cli.File, stored_as: Name?) -> Chart {
 
 fn print(text: Str) { io.with_stdout(write => write(text)) }
 
-fn save(image: Path, name: Name, change: image_files.Change) -> List<u8> {
+fn save(image: Path, name: Name, change: image_files.Change) -> image_files.Outcome {
   image_files.change(image, name, change) catch failure {
     match failure {
       Refusal(why) => fail refused(name, why)
@@ -161,9 +161,10 @@ fn add_pattern(image: Path, name: Name, chart: Chart, options: AddOptions) {
   }
 
   saved = save(image, name, if options.replace { :replace(block) } else { :add(block) })
+  if options.replace and saved.is_new_name { warn("{name} is new, so nothing was replaced") }
   warn_of_floats(name, chart, options.max_float)
-  if options.replace {
-    warn_of_floats_in_users(name, image_files.checked_decode(saved), options.max_float)
+  if not saved.is_new_name {
+    warn_of_floats_in_users(name, saved.memory, options.max_float)
   }
 }
 
@@ -175,14 +176,14 @@ fn add_piece(image: Path, name: Name, file: cli.File, max_float: Size) {
   }
 
   // The file isn't read again, since another run may have changed it by now.
-  warn_of_floats(name, knit_stored(image_files.checked_decode(saved), name).chart, max_float)
+  warn_of_floats(name, knit_stored(saved.memory, name).chart, max_float)
 }
+
+fn warn(message: Str) { io.print_error("knit: warning: {message}") }
 
 fn warn_of_floats(name: Name, chart: Chart, max_float: Size) {
   if not floats.longer_than(chart, max_float).is_empty() {
-    io.print_error(
-      "knit: warning: {name} is stored, but has {reports.float_summary(chart, max_float)}"
-    )
+    warn("{name} is stored, but has {reports.float_summary(chart, max_float)}")
   }
 }
 

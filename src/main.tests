@@ -887,7 +887,8 @@ test "a piece knits the chart that replaces its pattern, and not one that's refu
       ". = cream\n# = navy\n\n" + "{"#.".repeat(24)}\n{".#".repeat(24)}\n".repeat(6),
     )
     expect run_command("new m --size 256") == printed("")
-    expect run_command("add m peak peak.txt --replace") == printed("")
+    expect run_command("add m peak peak.txt --replace")
+      == warned(["peak is new, so nothing was replaced"])
     expect run_command("piece m cuff cuff.txt") == printed("")
     expect run_command("add m peak peak2.txt --replace") == printed("")
     expect_unchanged(
