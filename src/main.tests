@@ -199,6 +199,26 @@ test "one color isn't knitted as two yarns" with scenarios {
   with_image(200, () => expect_bad_chart(text, "line 2: 'a' and 'b' are both named \"red\""))
 }
 
+test "names that look the same aren't knitted as two yarns" with scenarios {
+  (name, lookalike) = each(("red", "red\u{200b}"), ("\u{e9}cru", "e\u{301}cru"))
+  text = "a = {name}\nb = {lookalike}\n. = cream\n\na.b.b.b.\n"
+  with_image(200, () => expect_bad_chart(text, "line 2: 'a' and 'b' are both named \"{name}\""))
+}
+
+test "a name is drawn trimmed and composed, in its own case" with scenarios {
+  drawing = ". = \u{e9}cru\no = \u{c9}cru\n# = dark red\n\n.o#.\n"
+  with_image(200, () => {
+    write_file(
+      "c.txt",
+      ". = e\u{301}cru\no = \u{c9}cru\n# = \u{200b} dark red \u{200b} \u{2060}\n\n.o#.\n",
+    )
+    expect run_command("draw c.txt") == printed(drawing)
+    expect run_command("add m c c.txt") == printed("")
+    expect run_command("draw m c") == printed(drawing)
+    expect knit_image()[1].drawing() == drawing
+  })
+}
+
 test "a name doesn't clash with an unused symbol's, or with one in another case" with scenarios {
   with_tool(() => {
     write_file("c.txt", "a = red\nb = red\nc = Red\n. = cream\n\na.c.\n")
@@ -854,6 +874,19 @@ test "keys that clash are refused, with their symbols and names" with scenarios 
     expect run_command("add m c c.txt") == printed("")
     write_file("p.txt", "needles 9\nc 1\nbud 1\n")
     expect_unchanged("piece m p p.txt", failed(1, reason))
+  })
+}
+
+test "two charts that encode an accent differently can share a piece" with scenarios {
+  with_shop(2048, () => {
+    write_file("a.txt", ". = \u{e9}cru\n.\n")
+    write_file("b.txt", ". = e\u{301}cru\n.\n")
+    write_file("p.txt", "needles 2\na 1\nb 1\n")
+    for command in ["add m a a.txt", "add m b b.txt", "piece m p p.txt"] {
+      expect run_command(command) == printed("")
+    }
+
+    expect run_command("draw m p") == printed(". = \u{e9}cru\n\n..\n..\n")
   })
 }
 
