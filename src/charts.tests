@@ -1,3 +1,4 @@
+import random
 import ./samples { Sample, WideSample }
 
 fn refusal(text: Str) -> Text {
@@ -83,6 +84,57 @@ test "a key is refused just when two used symbols share a name, at the first rep
   expect refusal("{row}\n\n{key}") == (clashes.first() else "accepted")
 }
 
+// Each list has the ways to spell one name, and starts with the one that's composed.
+const spellings: List<List<Text>> = [
+  ["red"],
+  ["dark \u{200b} red"],
+  ["\u{fb01}r"],
+  ["fir"],
+  ["\u{e9}cru", "e\u{301}cru", "e\u{341}cru"],
+  ["\u{c9}cru", "E\u{301}cru"],
+  ["ngh\u{1ec7}", "nghe\u{323}\u{302}", "nghe\u{302}\u{323}", "ngh\u{ea}\u{323}"],
+  ["\u{c5}l", "A\u{30a}l", "\u{212b}l"],
+  ["\u{d64d}", "\u{1112}\u{1169}\u{11bc}"],
+]
+
+const blanks =
+  " \u{a0}\u{2000}\u{3000}\u{ad}\u{34f}\u{200b}\u{200d}\u{2060}\u{3164}\u{fe0f}\u{feff}"
+
+fn any_padding(edit rng: random.Rng) -> Text {
+  choices = blanks.char_list()
+  List.filled_by(rng.below(4), _ => "{choices[rng.below(choices.size)]}").join("")
+}
+
+// Returns a name, and one of the ways that it could be typed.
+fn any_name(edit rng: random.Rng) -> (Text, Text) {
+  ways = spellings[rng.below(spellings.size)]
+  (ways[0], any_padding(edit rng) + ways[rng.below(ways.size)] + any_padding(edit rng))
+}
+
+test "however a name is padded or its accents are encoded, it's the same name" (seed: u64) {
+  var rng = random.new(seed)
+  (first, first_typed) = any_name(edit rng)
+  (second, second_typed) = any_name(edit rng)
+  text = "a = {first_typed}\nb = {second_typed}\nab"
+  if first == second {
+    expect refusal(text) == "line 2: 'a' and 'b' are both named \"{first}\""
+  } else {
+    expect parse(text).draw() == "a = {first}\nb = {second}\n\nab\n"
+  }
+
+  expect parse("a = {any_padding(edit rng)}\na") fails BadLine { line_number: 1, mistake: :bad_key }
+}
+
+test "trimming doesn't let in a name that has a control character or a mark of direction" {
+  name = each("red\u{200e}", "\u{202e} red", "red\t\u{200b}", "\u{2060}\u{2028}red")
+  expect parse("a = {name}\na") fails BadLine { line_number: 1, mistake: :bad_key }
+}
+
+test "symbols aren't composed" {
+  text = "\u{212b} = red\n\u{c5} = tan\n\n\u{212b}\u{c5}\n"
+  expect parse(text).draw() == text
+}
+
 test "any other mistake is reported before a shared name, even on a later line" {
   line = each("a", "a b", "ac", "a=", "a".repeat(201), "cc = tan", "a = tan")
   reason = refusal("a = red\nb = red\nab\n{line}")
@@ -100,6 +152,11 @@ fn characters(first: Int, last: Int) -> List<Char> {
   List.filled_by(last - first + 1, at => u32(first + at)).filter_map(code => Char.of(code))
 }
 
+fn characters_with(property: Str) -> List<Char> {
+  ranges = unicode.property_ranges(property) else panic("Unicode has this property")
+  ranges.chunks(2).map(range => characters(range[0], range[1])).flatten()
+}
+
 fn is_accepted(symbol: Char) -> Bool {
   key = if symbol == '=' { "= = navy\n" } else { "" }
   refusal("{key}{symbol}") == "accepted"
@@ -110,9 +167,17 @@ fn accepted_stitches() -> List<Char> { characters(0, 0x10_ffff).filter(is_accept
 test "of all the characters, none that Unicode calls invisible is a stitch" {
   stitches = Set.of(accepted_stitches())
   for property in ["Default_Ignorable_Code_Point", "White_Space", "Control", "Format"] {
-    ranges = unicode.property_ranges(property) else panic("Unicode has this property")
-    for range in ranges.chunks(2) {
-      expect characters(range[0], range[1]).first_where(symbol => stitches.has(symbol)) is none
+    expect characters_with(property).first_where(symbol => stitches.has(symbol)) is none
+  }
+}
+
+test "every space and invisible character that's safe to print is trimmed from a name" {
+  for blank in characters_with(each("Default_Ignorable_Code_Point", "White_Space")) {
+    text = "o = {blank} {blank}red{blank} {blank}\no"
+    if blank.is_unsafe_to_print() and not blank.is_space() {
+      expect parse(text) fails BadLine { line_number: 1, mistake: :bad_key }
+    } else {
+      expect parse(text).key['o'] == "red"
     }
   }
 }

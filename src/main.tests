@@ -890,6 +890,27 @@ test "two charts that encode an accent differently can share a piece" with scena
   })
 }
 
+test "names that are already in an image are drawn and compared as they're stored" with scenarios {
+  stored = each("e\u{301}cru", "\u{e9}cru\u{200b}", "\u{200b}")
+  var chart = charts.parse("a = \u{e9}cru\nb = other\nab")
+  chart.key['b'] = stored
+  drawing = "a = \u{e9}cru\nb = {stored}\n\nab\n"
+  with_tool(() => {
+    store_by_hand([codec.hex(blocks.encode(chart))], size: 400)
+    write_file("p.txt", "needles 2\nhand 1\n")
+    expect run_command("piece m p p.txt") == printed("")
+    for name in ["hand", "p"] { expect run_command("draw m {name}") == printed(drawing) }
+
+    write_file("c.txt", "b = e\u{301}cru\nb\n")
+    write_file("q.txt", "needles 2\nc 1\nhand 1\n")
+    expect run_command("add m c c.txt") == printed("")
+    expect_unchanged(
+      "piece m q q.txt",
+      failed(1, "'b' is named both \"{stored}\" and \"\u{e9}cru\""),
+    )
+  })
+}
+
 test "free space is gathered for a piece, down to the last byte" with scenarios {
   free = each(69, 70)
   with_shop(12 + 67 + free, () => {
