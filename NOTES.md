@@ -11,7 +11,7 @@
 5. A stored pattern is drawn just as it was charted.
 6. A crash or a second run never leaves half an image, and a damaged image is never drawn or saved over.
 7. If `floats` exits with 0, no pass that `passes` shows for that pattern or piece carries its yarn behind more stitches than the limit. That counts across a pattern's join, but a piece's edges don't meet.
-8. An image that an earlier version loaded still loads. A pattern that `add` has already stored is drawn, listed and measured as before, even if its chart would now be refused.
+8. An image that an earlier version loaded still loads, and is drawn as before. A pattern that `add` has already stored is drawn, listed and measured as before, even if its chart would now be refused.
 9. A stored piece is always knitted as its plan lays out its patterns, each stitch by exactly one pass, whatever else is added, replaced, removed or gathered.
 10. The floats found in a piece are exactly those in the flat fabric that `draw` shows.
 11. After a replacement, its name is drawn just as the new chart, and every other pattern is as it was.
@@ -26,6 +26,8 @@
 - A stored symbol only has to take a column, be safe to print and not be a space, so an image may hold one that a chart can't.
 - A chart that has a key has to name every symbol that it uses, which catches typing mistakes. Yarns that it names but doesn't use are dropped.
 - In a chart with no key, a line that has `=` is refused for that and not for its width or for a character that isn't a stitch. A mistake on an earlier line is reported first.
+- A yarn's name is refused if it has a control character or a mark that changes the direction of text, once spaces alone are trimmed. So a left-to-right mark at its end is refused, though it's invisible.
+- A stored name that isn't trimmed or composed matches no chart's, not even that of the chart that it came from. So if two of a piece's patterns share one, the piece has to be removed before either is replaced with a chart that names that yarn.
 - A shared name is reported only if the chart has no other mistake. The message gives the first line of the key that repeats a used symbol's name for another used symbol, both symbols and the name.
 - A pattern's name is 1 to 16 of A-Z, a-z, 0-9, `-`, `_` and `.`, and case matters.
 - Only `add --replace` replaces anything. Otherwise `add` and `piece` refuse a name that's taken, and `new` a file that exists.

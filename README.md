@@ -18,7 +18,9 @@ A chart is UTF-8 text with one visible character for each stitch, up to 200 in a
 
 A line of the key needs a space on each side of its `=`. `=` is a stitch only where the key names it, as in `= = navy`, so a chart with no key is refused if it has a line such as `#=red`.
 
-A chart is also refused if two symbols that its rows use have the same name. Names are trimmed and then compared exactly, so `red`, `Red` and `red 2` all differ.
+A chart is also refused if two symbols that its rows use have the same name. As a chart is read, its names are trimmed of spaces and invisible characters (Unicode's default ignorables), and their accents are composed (NFC). That name is stored, drawn and compared exactly, so `red`, `Red` and `red 2` all differ. A name with nothing left is a bad line of the key.
+
+Names that are already in an image are drawn and compared just as they're stored.
 
 ## Pieces
 A piece is flat fabric that's made of stored patterns. Only its plan is stored, in 24 bytes and 23 more for each band, which includes its directory entry. This is a plan:

@@ -58,6 +58,7 @@ pub fn is_symbol(symbol: Char) -> Bool {
   not symbol.is_space() and not symbol.is_unsafe_to_print() and unicode.char_width(symbol) > 0
 }
 
+// Likewise, this is all that's asked of a stored name. `parse_name` has the rules for new charts.
 pub fn is_yarn_name(name: Str) -> Bool {
   not name.is_empty() and name.char_list().all(letter => not letter.is_unsafe_to_print())
 }
@@ -93,6 +94,15 @@ fn parse_symbol(text: Str) -> Yarn? {
   if is_symbol(symbol) and looks_like_stitch(symbol) { symbol } else { none }
 }
 
+fn parse_name(text: Str) -> Text? {
+  // This comes first, or a mark of direction would be trimmed off when it should be refused.
+  if not is_yarn_name(unicode.trim(text)) { return none }
+
+  visible = unicode.trim_where(text, end => end.is_space() or unicode.is_default_ignorable(end))
+  name = unicode.nfc(visible)
+  if is_yarn_name(name) { name } else { none }
+}
+
 // A row can't hold a space, so it's never mistaken for a line of the key.
 fn is_key_line(line: Str) -> Bool { line.contains(" = ") }
 
@@ -102,8 +112,7 @@ fn add_to_key(edit key: Map<Yarn, Text>, line: Str) -> Yarn {
 
   (symbol, some(rest)) = line.cut_text(" = ") else fail Mistake.bad_key
   yarn = parse_symbol(symbol) else fail Mistake.bad_key
-  name = unicode.trim(rest)
-  if not is_yarn_name(name) { fail Mistake.bad_key }
+  name = parse_name(rest) else fail Mistake.bad_key
   if key.has(yarn) { fail Mistake.named_twice(yarn) }
   key[yarn] = name
   yarn

@@ -173,6 +173,7 @@ test "of all the characters, none that Unicode calls invisible is a stitch" {
 
 test "every space and invisible character that's safe to print is trimmed from a name" {
   for blank in characters_with(each("Default_Ignorable_Code_Point", "White_Space")) {
+    if blank == '\n' { continue }  // It ends the line, so it can't be part of a name.
     text = "o = {blank} {blank}red{blank} {blank}\no"
     if blank.is_unsafe_to_print() and not blank.is_space() {
       expect parse(text) fails BadLine { line_number: 1, mistake: :bad_key }
