@@ -673,6 +673,22 @@ test "after a kill, a power loss or a disk failure, the image is old or new" wit
   with_hole(() => check_all_or_nothing(command))
 }
 
+fn maybe_saved(image: Str) -> CommandResult {
+  failed(2, "{image}: the system reported an error, but the change may have been saved")
+}
+
+test "a save that fails at its last sync says that the change may have been saved" with scenarios {
+  command = each(changes + ["new other"])
+  image = command.words().list()[1]
+  with_hole(() => {
+    before = read_file_bytes(image)
+    scenarios.set_disk_fault(:error_after(1))
+    result = run_command(command)
+    expect read_file_bytes(image) != before
+    expect result == maybe_saved(image)
+  })
+}
+
 const shop_charts: List<(Text, Text)> = [
   ("peak", ". = cream\n# = navy\n\n..#.\n.###\n"),
   ("bud", "g = green\no = red\n. = cream\n\n...g...\nooooooo\n.o...o.\n...o...\n"),
