@@ -689,6 +689,62 @@ test "a save that fails at its last sync says that the change may have been save
   })
 }
 
+// No command makes more file calls than this, which `run_with_failing_call` checks.
+const most_file_calls = 40
+
+fn run_with_failing_call(command: Str, calls_before: Int) -> CommandResult {
+  scenarios.main_host().edit_disk(disk => { disk.failing_calls = [calls_before] })
+  result = run_command(command)
+  unmet = scenarios.main_host().edit_disk(disk => replace(edit disk.failing_calls, []))
+  expect calls_before < most_file_calls or not unmet.is_empty()
+  result
+}
+
+test "whichever file call fails, a command that fails has changed nothing or says that it may have"
+    with scenarios {
+  command = each(changes + ["new other"])
+  image = command.words().list()[1]
+  is_like_nfs = each(false, true)
+  with_hole(() => {
+    scenarios.main_host().edit_disk(disk => { disk.supports_new_renames = not is_like_nfs })
+    before = read_file_bytes(image)
+    result = run_with_failing_call(command, each(0..=most_file_calls))
+    if read_file_bytes(image) == before {
+      expect result.exit_code == 2
+    } else {
+      expect result.exit_code == 0 or result == maybe_saved(image)
+    }
+  })
+}
+
+test "whichever file call fails, a command with nothing to save doesn't say that it may have"
+    with scenarios {
+  command = each(
+    "new m",
+    "add m checks checks.txt",
+    "remove m gone",
+    "add m checks hem.txt --replace",
+    "piece m hem checks.txt",
+    "add gone checks checks.txt",
+    "add damaged checks checks.txt",
+  )
+  with_hole(() => {
+    write_file("damaged", "KNT1")
+    result = run_with_failing_call(command, each(0..=most_file_calls))
+    expect result.exit_code is 1 | 2 and not result.stderr.contains("saved")
+  })
+}
+
+test "a save that's stopped by a full disk or a missing folder gives just that reason"
+    with scenarios {
+  command = each(changes + ["new other"])
+  with_hole(() => {
+    expect run_command("new gone/m") == failed(2, "gone/m: no such file or folder")
+    scenarios.set_disk_fault(:full)
+    expect_unchanged(command, failed(2, "{command.words().list()[1]}: the disk is full"))
+  })
+}
+
 const shop_charts: List<(Text, Text)> = [
   ("peak", ". = cream\n# = navy\n\n..#.\n.###\n"),
   ("bud", "g = green\no = red\n. = cream\n\n...g...\nooooooo\n.o...o.\n...o...\n"),
