@@ -17,6 +17,7 @@
 11. After a replacement, its name is drawn just as the new chart, and every other pattern is as it was.
 12. A replacement is saved whole or not at all, and one that's refused leaves the image unchanged.
 13. A command that succeeds warns of long floats in every pattern or piece that it stores or alters.
+14. A command that reports a failure has left the image unchanged, unless it says otherwise.
 
 ## Other rules
 - The machine has 200 needles, 16-bit addresses, and 2,048 bytes of memory unless `new` is told otherwise.
@@ -33,6 +34,7 @@
 - Only `add --replace` replaces anything. Otherwise `add` and `piece` refuse a name that's taken, and `new` a file that exists.
 - A replacement is placed, and its room is counted, as if the old pattern had been removed first. So it may move, even if it's the same size.
 - `add --replace` reports a bad chart first, then one with too many yarns or passes, a bad image, a name that's a piece's, lack of room, and pieces that couldn't be knitted. It names all of those pieces, in the directory's order, each with the first reason that `piece` would give.
+- "The change may have been saved" follows "the system reported an error" once there's a new image to save, even if the error in fact came before the change. A more exact reason, such as a full disk or denied access, means that nothing changed. A command that fails gives no warnings.
 - A stored pattern has at most 255 yarns, since the image counts them in a byte. Their names take memory too.
 - A pattern's bytes, in `list` and in a refusal, include its 20-byte directory entry.
 - A new pattern goes in the highest gap that it fits. Free space is gathered only if there's none, or the directory can't grow.

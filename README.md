@@ -72,6 +72,8 @@ A replacement warns of the chart's own long floats, and then of those in each pi
 
 FILE is a chart, or an image if a NAME follows. The exit code is 1 for a refusal (no room, a name that's taken or unknown, a plan that doesn't suit its patterns, a pattern that's in use, or a replacement for a piece or that would break one) or when `floats` lists any, and 2 for a bad command line or file.
 
+A command that fails has left the image unchanged, unless it ends its message with "the change may have been saved", and exits with 2. Then the disk reported an error during the save, so look at the image before you try again.
+
 `floats` can't measure a stored pattern that has an empty pass, or two passes of one symbol in the same row. It gives the lowest such row on standard error, and exits with 2 whatever the limit. Only an image that was written elsewhere can hold such a pattern, and it isn't damaged: the other commands work on it, and its other patterns can be measured.
 
     $ knit new shop.img

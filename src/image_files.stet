@@ -42,10 +42,22 @@ fn checked_encode(memory: Memory) -> List<u8> {
   image
 }
 
-pub fn create(path: Path, size: MemorySize) {
-  claim never uses files except [io.save_new]
+// A save failed, but perhaps not until the new image had taken its place.
+pub data MaybeSaved { cause: io.Error }
 
-  io.save_new(path, checked_encode(Memory(size)))
+// io promises that a save that fails for any other reason has done nothing.
+fn may_have_saved(error: io.Error) -> Bool { error.reason is :other }
+
+pub fn create(path: Path, size: MemorySize) {
+  claim never uses files except [io.exists, io.save_new]
+
+  // The save looks too, but an error there couldn't be told from one that came after the change.
+  if io.exists(path) { fail io.error(path, :exists) }
+
+  io.save_new(path, checked_encode(Memory(size))) catch cause {
+    if may_have_saved(cause) { fail MaybeSaved { cause } }
+    fail cause
+  }
 }
 
 pub fn load(path: Path) -> Memory {
@@ -250,7 +262,10 @@ pub fn change(path: Path, name: Name, wanted: Change) -> Outcome {
     outcome = changed(contents else fail io.error(path, :missing), name, wanted)
     latest = outcome
     outcome.image
-  })
+  }) catch io.Error(cause) {
+    if latest is not none and may_have_saved(cause) { fail MaybeSaved { cause } }
+    fail cause
+  }
 
   latest else panic("an update only succeeds once it has something to save")
 }

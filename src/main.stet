@@ -253,6 +253,8 @@ fn main() -> u8 {
       images.Damage(damage) => report(2, damage.message)
       layouts.Malformed(_) =>
         report(2, "the image is damaged: it has a pattern that can't be knitted")
+      image_files.MaybeSaved(e) =>
+        report(2, "{e.cause.unquoted()}, but the change may have been saved")
       io.Error(e) => report(2, e.unquoted())
     }
   }
