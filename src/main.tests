@@ -143,7 +143,7 @@ test "add warns of long floats, and stores the pattern" with scenarios {
 test "removing a pattern leaves nothing of it" with scenarios {
   with_image(200, () => {
     expect run_command("remove m peak") == printed("")
-    expect run_command("draw m peak") == failed(1, "there's no pattern named peak")
+    expect run_command("draw m peak") == failed(1, "there's no pattern or piece named peak")
     expect run_command("new fresh --size 200") == printed("")
     expect read_file_bytes("m") == read_file_bytes("fresh")
   })
@@ -156,7 +156,7 @@ test "a refusal leaves the image unchanged" with scenarios {
       failed(1, "checks won't fit: it needs 43 bytes, with 42 free in all"),
     )
     expect_unchanged("add m peak checks.txt", failed(1, "there's already a pattern named peak"))
-    expect_unchanged("remove m Peak", failed(1, "there's no pattern named Peak"))
+    expect_unchanged("remove m Peak", failed(1, "there's no pattern or piece named Peak"))
     expect_unchanged("new m", failed(2, "m: it already exists"))
   })
 }
@@ -898,7 +898,7 @@ test "pieces and patterns share one set of names" with scenarios {
     expect run_command("piece m cuff cuff.txt --max-float 7") == printed("")
     expect_unchanged("piece m bud cuff.txt", failed(1, "there's already a pattern named bud"))
     for command in ["piece m cuff cuff.txt", "add m cuff checks.txt"] {
-      expect_unchanged(command, failed(1, "there's already a pattern named cuff"))
+      expect_unchanged(command, failed(1, "there's already a piece named cuff"))
     }
 
     expect run_command("piece m seventeen_letters cuff.txt").exit_code == 2
