@@ -1410,3 +1410,25 @@ test "a command warns just of replacing nothing, and of long floats in what it s
     expect result == warned(warnings)
   })
 }
+
+test "a message about a name that's taken or unknown says what's really stored" (seed: u64)
+    with scenarios {
+  for_any_changes(seed, attempt => {
+    Attempt { action, name, result, was, now, .. } = attempt
+    unknown = failed(1, "there's no pattern or piece named {name}")
+    if was.first_where(each => each.name == name) is some(owner) {
+      kind = if owner.bands.is_empty() { "pattern" } else { "piece" }
+      if action is :add or result.stderr.contains("already") {
+        expect result == failed(1, "there's already a {kind} named {name}")
+      }
+    } else if action is :remove {
+      expect result == unknown
+    }
+
+    if now.all(each => each.name != name) {
+      for command in ["draw", "passes", "floats"] {
+        expect run_command("{command} m {name}") == unknown
+      }
+    }
+  })
+}
