@@ -51,4 +51,5 @@
 - A piece's symbol that none of its patterns names is knitted, and left out of the key.
 - A piece has no limit on its yarns or passes, since they aren't stored.
 - A piece may use a pattern that has an empty pass or a split yarn, and its floats can still be measured. An empty pass knits nothing, so it doesn't count toward the order of a row's yarns. A pass whose stitches are all cut off does.
-- A message about a name that's taken or unknown says "pattern" for a piece too. So does the one for a damaged block that can't be read as either.
+- `add` and `piece` say whether a name that's taken is a pattern's or a piece's. For an unknown NAME there's "no pattern or piece", but for a band's there's "no pattern".
+- A damaged block that can't be read as a pattern or a piece is called a pattern.

@@ -62,8 +62,9 @@ type Failure = refused(Text) | unusable_file(Text)
 
 fn refused(name: Name, refusal: Refusal) -> Failure {
   :refused(match refusal {
-    :name_taken => "there's already a pattern named {name}"
-    :not_stored => "there's no pattern named {name}"
+    :name_taken(block) if piece_blocks.is_piece(block) => "there's already a piece named {name}"
+    :name_taken(_) => "there's already a pattern named {name}"
+    :not_stored => "there's no pattern or piece named {name}"
     :in_use(users) => "{name} can't be removed, since it's used by {users.join(", ")}"
     :no_room(needed, free) =>
       "{name} won't fit: it needs {needed.with_noun("byte")}, with {free.with_commas()} free in all"

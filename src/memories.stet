@@ -39,7 +39,7 @@ pub type Memory { pub readonly size: MemorySize, pub readonly entries: List<Entr
   }
 
 pub type Refusal =
-  | name_taken
+  | name_taken(by: Block)
   | not_stored
   | in_use(by: List<Name>)
   | no_room(needed: Int, free: Int)
@@ -129,7 +129,7 @@ pub fn Memory.add(edit self, name: Name, block: Block) {
   claim fails == ((old self).has(name) or entry_size + block.size > (old self).free())
   claim if fails Refusal(why) {
     match why {
-      :name_taken => (old self).has(name)
+      :name_taken(owner) => (old self).holds(name, owner)
       :no_room(needed, free) =>
         needed == entry_size + block.size and free == (old self).free() and needed > free
       :not_stored | :in_use(_) => false
@@ -144,7 +144,7 @@ pub fn Memory.add(edit self, name: Name, block: Block) {
   claim every entry in old @entries { @holds(entry.name, entry.block) }
   claim @size == old @size
 
-  if @has(name) { fail Refusal.name_taken }
+  if @has(name) { fail Refusal.name_taken(@block_of(name)) }
   needed = entry_size + block.size
   if needed > @free() { fail Refusal.no_room(needed, @free()) }
 

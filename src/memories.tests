@@ -52,7 +52,7 @@ test "it acts like a map with a budget of bytes" (steps: List<Step>) {
       :add(label, size) => {
         used = 12 + model.values().sum(block => 20 + block.size)
         if model.has(label.name) {
-          expect memory.add(label.name, filler(size)) fails :name_taken
+          expect memory.add(label.name, filler(size)) fails :name_taken(_)
         } else if used + 20 + size > 200 {
           expect memory.add(label.name, filler(size)) fails :no_room(_, _)
         } else {
