@@ -71,7 +71,8 @@ pub fn load(path: Path) -> Memory {
 pub type Change = add(Block) | replace(Block) | add_piece(Plan) | remove
 
 // The image after a change, what it holds, and whether the change's name was free before.
-pub data Outcome { image: List<u8>, memory: Memory, is_new_name: Bool }
+pub type Outcome { image: List<u8>, pub readonly memory: Memory, pub readonly is_new_name: Bool }
+  claim catalogs.decode(@memory) succeeds
 
 pub type Irreplaceable = is_piece | would_break(List<BrokenPiece>)
 

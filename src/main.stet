@@ -164,9 +164,7 @@ fn add_pattern(image: Path, name: Name, chart: Chart, options: AddOptions) {
   saved = save(image, name, if options.replace { :replace(block) } else { :add(block) })
   if options.replace and saved.is_new_name { warn("{name} is new, so nothing was replaced") }
   warn_of_floats(name, chart, options.max_float)
-  if not saved.is_new_name {
-    warn_of_floats_in_users(name, saved.memory, options.max_float)
-  }
+  if not saved.is_new_name { warn_of_piece_floats(name, saved.memory, options.max_float) }
 }
 
 fn add_piece(image: Path, name: Name, file: cli.File, max_float: Size) {
@@ -177,7 +175,7 @@ fn add_piece(image: Path, name: Name, file: cli.File, max_float: Size) {
   }
 
   // The file isn't read again, since another run may have changed it by now.
-  warn_of_floats(name, knit_stored(saved.memory, name).chart, max_float)
+  warn_of_piece_floats(name, saved.memory, max_float)
 }
 
 fn warn(message: Str) { io.print_error("knit: warning: {message}") }
@@ -188,9 +186,11 @@ fn warn_of_floats(name: Name, chart: Chart, max_float: Size) {
   }
 }
 
-fn warn_of_floats_in_users(pattern: Name, memory: Memory, max_float: Size) {
+// Measures the piece that has this name, or each piece that uses the pattern that has it.
+fn warn_of_piece_floats(name: Name, memory: Memory, max_float: Size) {
   catalog = catalogs.decode(memory)
-  for piece in catalog.users_of(pattern) {
+  affected: List<Name> = if catalog.pieces.has(name) { [name] } else { catalog.users_of(name) }
+  for piece in affected {
     warn_of_floats(piece, knit_piece(catalog.pieces[piece], catalog).chart, max_float)
   }
 }
@@ -223,6 +223,11 @@ fn run(command: Command) -> u8 {
         identical(from, file) and floats.has_no_long_strand(passes.plan(chart), options.max_float)
       }
     }
+  }
+
+  // Nothing fails once a change has been saved.
+  claim if image_files.create returned _ or image_files.change returned _ {
+    succeeds and result == 0
   }
 
   match command {
