@@ -1,7 +1,7 @@
 # Notes
 
 ## Open questions
-- **What should `add --replace` do if a piece couldn't be knitted from the new chart?** The ticket says that pieces keep their plans and knit the new chart. But it may overhang an edge in a band with `on`, lack that band's ground, or clash with the key of another pattern in the piece. Saving that would break rule 9, and FORMAT.md would call the whole image damaged. So here it's refused, with exit 1, and those pieces have to be removed first.
+None.
 
 ## Rules that must always hold
 1. Every stitch in a row is knitted by exactly one pass, in its charted color.

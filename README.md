@@ -118,6 +118,14 @@ A command that fails has left the image unchanged, unless it ends its message wi
       5    11  o     001000001000  change to o (foam)
     5 rows, 11 passes, 6 yarn changes
 
+## Limits
+- Strands between rows aren't measured.
+- Without a key, any line that's as wide as the rows may be knitted, even `#:red` or needle numbers.
+- Look-alike names still differ unless trimming and composing make them the same, as with a Latin and a Cyrillic `e`. A font may show some accepted stitches as blank.
+- Renaming a yarn that a piece's patterns share means removing the piece first.
+- A piece can take more yarn changes than its fabric would as a chart, and its drawing isn't read back as a flat piece.
+- A change doesn't reach an image's other hard links.
+
 ## How sure it is
 **Proved of patterns**
 - A chart that's accepted has `=` as a stitch only if its key names it, and no two of its yarns have the same name.
@@ -135,6 +143,7 @@ A command that fails has left the image unchanged, unless it ends its message wi
 - Without `--replace`, a packed pattern is refused just when its name is taken, or it needs more than all the free bytes, holes included. The refusal has the right reason and numbers.
 - A removal is refused just when the name isn't stored, or a piece uses it.
 - The image that's saved after an addition, a replacement or a removal has that change. Every other pattern and piece keeps its name and bytes, and none is made up.
+- Once its save has succeeded, a command doesn't go on to report an error or a refusal.
 - No pattern or piece overlaps another or the directory. Free space is written as zeros, and an image reads back as it was written.
 - An image is only loaded or changed if it's sound. Its header and checksum are right, its blocks are inside it and don't overlap, and every pattern and piece can be knitted, with no byte missing or left over.
 - No bytes can cause a crash or a hang while a header, a directory or a block is decoded.
@@ -160,7 +169,8 @@ A command that fails has left the image unchanged, unless it ends its message wi
 - A packed pattern is knitted back and compared with its chart. The new image is read back, which checks all of its pieces, and compared with what it should hold. If a check fails, the command crashes and saves nothing.
 
 **Only tested**
-- Reading charts and plans, including which characters can be stitches and which mistake is reported, and all the text that's printed, including the warnings of long floats.
+- Reading charts and plans, including which characters can be stitches, how names are trimmed and composed, and which mistake is reported, and all the text that's printed.
+- That a command that succeeds warns of long floats in every pattern or piece that it stores or alters, and that `--replace` says when it replaced nothing. Generated commands are compared with the model of the machine below.
 - Which reason is given when a plan, a removal or a replacement is refused for something other than room.
 - That the commands save images that are as FORMAT.md says. A model of the machine, which shares no code with the program, knits generated charts of up to 200 needles and 255 yarns from the saved file, and `draw`, `passes` and `list` have to agree with it.
 - That `floats` says it can't measure a pattern only if it has an empty pass or two passes of one symbol in a row, and then exits with 2.
@@ -170,3 +180,4 @@ A command that fails has left the image unchanged, unless it ends its message wi
 - That a packed pattern has a note only where the yarn changes, and no bit set past its last needle. Both are proved of the steps that make the notes and bits, but not of the finished block.
 - That the checksum notices a flipped bit.
 - That a refusal leaves the file untouched, a crash leaves the old image or the new one, and simultaneous runs take turns. That goes for a replacement too.
+- That a command that fails has left the image unchanged, or says that the change may have been saved. Each file call of a save is made to fail in turn.
