@@ -9,6 +9,7 @@ import ./samples { WideSample }
 
 const peak = ". = cream\n# = red\n\n...#....\n..###...\n"
 const checks = "ab\nba\n"
+const sprig = ". = cream\no = moss\n\n..o...\noo..oo\n"
 const hem = "needles 5\nchecks 3\n"
 
 fn with_tool(scene: fn()) {
@@ -106,6 +107,21 @@ test "a float that ends just past the join is marked as crossing it" with scenar
       3 floats longer than 1 stitch (the longest is 3)
 
       """
+  })
+}
+
+test "a float's length counts its stitches on both sides of the join" with scenarios {
+  with_tool(() => {
+    write_file("sprig.txt", sprig)
+    listing = """
+      row  yarn       length  behind needles
+        1  . (cream)       4  5-2, across the join
+        2  o (moss)        5  4-2, across the join
+      2 floats longer than 3 stitches (the longest is 5)
+
+      """
+    expect run_command("floats sprig.txt --max-float 3")
+      == CommandResult { exit_code: 1, stdout: listing }
   })
 }
 
@@ -258,6 +274,30 @@ test "free space is gathered for a pattern that fits, and not for one that's ref
   })
 }
 
+test "a pattern that's moved by gathering is listed at its new address, and drawn as before"
+    with scenarios {
+  with_tool(() => {
+    write_file("sprig.txt", sprig)
+    write_file("dots.txt", ".#\n#.\n")
+    write_file("seed.txt", ".#\n#.\n.#\n#.\n")
+    expect run_command("new m --size 117") == printed("")
+    expect run_command("add m dots dots.txt") == printed("")
+    expect run_command("add m sprig sprig.txt") == printed("")
+    expect run_command("remove m dots") == printed("")
+    expect run_command("add m seed seed.txt") == printed("")
+    expect run_command("list m") == printed("""
+      name   width  rows  yarns  passes  bytes  address
+      sprig      6     2      2       4     52       85
+      seed       2     4      2       8     53       52
+      [DDDDDDDDDDDDDDDDDDDDDDDDDDDDD###################################]
+      2 patterns, 0 of 117 bytes free
+
+      """)
+    expect run_command("draw m sprig --across 3")
+      == printed(". = cream\no = moss\n\n..o.....o.....o...\noo..oooo..oooo..oo\n")
+  })
+}
+
 const image_commands: List<Text> = [
   "list m",
   "draw m peak",
@@ -301,6 +341,18 @@ test "one malformed pattern spoils the image, wherever it is among good ones" wi
 
   with_tool(() => {
     write_file("m", images.encode(memory))
+    for command in image_commands {
+      expect_unchanged(
+        command,
+        failed(2, "the image is damaged: it has a pattern that can't be knitted"),
+      )
+    }
+  })
+}
+
+test "a block that's marked as a piece, but can't be read, is called a pattern" with scenarios {
+  with_tool(() => {
+    store_by_hand(["000b0000"])
     for command in image_commands {
       expect_unchanged(
         command,
