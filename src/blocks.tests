@@ -1,12 +1,12 @@
 import codec
 import ./samples { Sample, WideSample }
 
-fn peak() -> List<u8> {
+fn ridge() -> List<u8> {
   encode(charts.parse(". = tan\n# = red\n...#.....#\n..###.....\n"))
 }
 
 test "a block has its counts, yarns, notes and needle bits" {
-  expect codec.hex(peak())
+  expect codec.hex(ridge())
     == [
       "0a0200030004",
       "042e74616e0423726564",
@@ -41,25 +41,25 @@ test "the counts hold their largest values, and refuse more" {
 }
 
 test "a block of the wrong size is malformed" {
-  expect decode(peak()[..each(0..peak().size)]) fails Malformed {}
-  expect decode(peak() + [0]) fails Malformed {}
+  expect decode(ridge()[..each(0..ridge().size)]) fails Malformed {}
+  expect decode(ridge() + [0]) fails Malformed {}
 }
 
-fn peak_with(at: Int, byte: u8) -> Chart {
-  var block = peak()
+fn ridge_with(at: Int, byte: u8) -> Chart {
+  var block = ridge()
   block[at] = byte
   decode(block).chart
 }
 
 test "a block that the machine couldn't knit is malformed" {
-  expect peak_with(0, 0) fails Malformed {}      // It has no needles.
-  expect peak_with(7, '#') fails Malformed {}    // Two yarns have one symbol.
-  expect peak_with(8, 0x1b) fails Malformed {}   // A name would control the terminal.
-  expect peak_with(17, 1) fails Malformed {}     // The first pass has no yarn.
-  expect peak_with(18, 2) fails Malformed {}     // A note names a yarn that isn't listed.
-  expect peak_with(23, 4) fails Malformed {}     // A note comes after the last pass.
-  expect peak_with(25, 0x30) fails Malformed {}  // A stitch is dropped.
-  expect peak_with(25, 0x3c) fails Malformed {}  // A stitch is knitted twice.
+  expect ridge_with(0, 0) fails Malformed {}      // It has no needles.
+  expect ridge_with(7, '#') fails Malformed {}    // Two yarns have one symbol.
+  expect ridge_with(8, 0x1b) fails Malformed {}   // A name would control the terminal.
+  expect ridge_with(17, 1) fails Malformed {}     // The first pass has no yarn.
+  expect ridge_with(18, 2) fails Malformed {}     // A note names a yarn that isn't listed.
+  expect ridge_with(23, 4) fails Malformed {}     // A note comes after the last pass.
+  expect ridge_with(25, 0x30) fails Malformed {}  // A stitch is dropped.
+  expect ridge_with(25, 0x3c) fails Malformed {}  // A stitch is knitted twice.
 }
 
 fn from_parts(hex_parts: [Text]) -> Chart {
@@ -102,9 +102,9 @@ test "a block from elsewhere is malformed if its passes or yarns make no sense" 
 }
 
 test "with any byte changed, a block is malformed or is a chart that can be stored" {
-  for at in 0..peak().size {
+  for at in 0..ridge().size {
     for byte in 0..256 {
-      chart = peak_with(at, u8(byte)) catch _ { continue }
+      chart = ridge_with(at, u8(byte)) catch _ { continue }
       expect decode(encode(chart)).chart == chart
     }
   }

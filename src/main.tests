@@ -5,18 +5,13 @@ import server/scenarios {
   CommandResult, check_all_or_nothing, check_concurrent, read_file_bytes, run_command, write_file,
 }
 import ./machine { Knitted }
-import ./samples { WideSample }
-
-const peak = ". = cream\n# = red\n\n...#....\n..###...\n"
-const checks = "ab\nba\n"
-const sprig = ". = cream\no = moss\n\n..o...\noo..oo\n"
-const hem = "needles 5\nchecks 3\n"
+import ./samples { WideSample, checks, cuff, hem, hill, peak, shop_charts, sprig }
 
 fn with_tool(scene: fn()) {
   scenarios.run(
     main,
     autostart: false,
-    files: [("peak.txt", peak), ("checks.txt", checks), ("hem.txt", hem)],
+    files: [("hill.txt", hill), ("checks.txt", checks), ("hem.txt", hem)],
     scene,
   )
 }
@@ -33,7 +28,7 @@ fn warned(warnings: [Text]) -> CommandResult {
 
 test "draw shows a chart, and its repeats" with scenarios {
   with_tool(() => {
-    expect run_command("draw peak.txt") == printed(peak)
+    expect run_command("draw hill.txt") == printed(hill)
     expect run_command("draw checks.txt --across 3") == printed("ababab\nbababa\n")
     expect run_command("draw checks.txt --across 200")
       == printed("{"ab".repeat(200)}\n{"ba".repeat(200)}\n")
@@ -61,7 +56,7 @@ test "a chart that can't be read is named" with scenarios {
 
 test "passes lists the needles and yarn changes, row by row" with scenarios {
   with_tool(() => {
-    expect run_command("passes peak.txt") == printed("""
+    expect run_command("passes hill.txt") == printed("""
       row  pass  yarn  needles   note
         1     1  #     00111000  start with # (red)
         1     2  .     11000111  change to . (cream)
@@ -84,11 +79,11 @@ test "floats lists the long ones, and exits with 1 if there are any" with scenar
       4 floats longer than 0 stitches (the longest is 7)
 
       """
-    expect run_command("floats peak.txt --max-float 0")
+    expect run_command("floats hill.txt --max-float 0")
       == CommandResult { exit_code: 1, stdout: listing }
-    expect run_command("floats peak.txt").stdout
+    expect run_command("floats hill.txt").stdout
       .ends_with("1 float longer than 5 stitches (the longest is 7)\n")
-    expect run_command("floats peak.txt --max-float 7")
+    expect run_command("floats hill.txt --max-float 7")
       == printed("0 floats longer than 7 stitches (the longest is 7)\n")
 
     write_file("stripes.txt", "aaaaaaaa\nbbbbbbbb\n")
@@ -125,11 +120,11 @@ test "a float's length counts its stitches on both sides of the join" with scena
   })
 }
 
-// Makes the image m, and stores peak, which takes 51 bytes. checks would take 43.
+// Makes the image m, and stores hill, which takes 51 bytes. checks would take 43.
 fn with_image(size: Int, scene: fn()) {
   with_tool(() => {
     expect run_command("new m --size {size}") == printed("")
-    expect run_command("add m peak peak.txt --max-float 7") == printed("")
+    expect run_command("add m hill hill.txt --max-float 7") == printed("")
     scene()
   })
 }
@@ -143,7 +138,7 @@ fn expect_unchanged(arguments: Str, result: CommandResult) {
 test "a stored pattern is shown just as its chart is" with scenarios {
   with_image(200, () => {
     for command in ["draw", "passes", "floats"] {
-      expect run_command("{command} m peak") == run_command("{command} peak.txt")
+      expect run_command("{command} m hill") == run_command("{command} hill.txt")
     }
   })
 }
@@ -151,15 +146,15 @@ test "a stored pattern is shown just as its chart is" with scenarios {
 test "add warns of long floats, and stores the pattern" with scenarios {
   with_image(200, () => {
     warning = "warning: again is stored, but has 1 float longer than 5 stitches (the longest is 7)"
-    expect run_command("add m again peak.txt") == CommandResult { stderr: "knit: {warning}\n" }
-    expect run_command("draw m again") == printed(peak)
+    expect run_command("add m again hill.txt") == CommandResult { stderr: "knit: {warning}\n" }
+    expect run_command("draw m again") == printed(hill)
   })
 }
 
 test "removing a pattern leaves nothing of it" with scenarios {
   with_image(200, () => {
-    expect run_command("remove m peak") == printed("")
-    expect run_command("draw m peak") == failed(1, "there's no pattern or piece named peak")
+    expect run_command("remove m hill") == printed("")
+    expect run_command("draw m hill") == failed(1, "there's no pattern or piece named hill")
     expect run_command("new fresh --size 200") == printed("")
     expect read_file_bytes("m") == read_file_bytes("fresh")
   })
@@ -171,8 +166,8 @@ test "a refusal leaves the image unchanged" with scenarios {
       "add m checks checks.txt",
       failed(1, "checks won't fit: it needs 43 bytes, with 42 free in all"),
     )
-    expect_unchanged("add m peak checks.txt", failed(1, "there's already a pattern named peak"))
-    expect_unchanged("remove m Peak", failed(1, "there's no pattern or piece named Peak"))
+    expect_unchanged("add m hill checks.txt", failed(1, "there's already a pattern named hill"))
+    expect_unchanged("remove m Hill", failed(1, "there's no pattern or piece named Hill"))
     expect_unchanged("new m", failed(2, "m: it already exists"))
   })
 }
@@ -189,7 +184,7 @@ test "an invisible character isn't knitted as a stitch" with scenarios {
 
 fn expect_bad_chart(text: Str, message: Str) {
   write_file("c.txt", text)
-  for command in ["passes", "draw", "floats", "add m c", "add --replace m peak"] {
+  for command in ["passes", "draw", "floats", "add m c", "add --replace m hill"] {
     expect_unchanged("{command} c.txt", failed(2, "c.txt: {message}"))
   }
 }
@@ -257,16 +252,16 @@ test "free space is gathered for a pattern that fits, and not for one that's ref
     with scenarios {
   with_image(108, () => {
     expect run_command("add m checks checks.txt") == printed("")
-    expect run_command("remove m peak") == printed("")
+    expect run_command("remove m hill") == printed("")
 
-    // peak would just fill its hole again, and each plain row takes one more byte.
-    write_file("tall.txt", peak + "########\n".repeat(3))
+    // hill would just fill its hole again, and each plain row takes one more byte.
+    write_file("tall.txt", hill + "########\n".repeat(3))
     expect_unchanged(
       "add m tall tall.txt",
       failed(1, "tall won't fit: it needs 54 bytes, with 53 free in all"),
     )
 
-    tall = peak + "########\n".repeat(2)
+    tall = hill + "########\n".repeat(2)
     write_file("tall.txt", tall)
     expect run_command("add m tall tall.txt --max-float 7") == printed("")
     expect run_command("draw m tall") == printed(tall)
@@ -298,27 +293,30 @@ test "a pattern that's moved by gathering is listed at its new address, and draw
   })
 }
 
-const image_commands: List<Text> = [
-  "list m",
-  "draw m peak",
-  "passes m peak",
-  "floats m peak",
-  "add m checks checks.txt",
-  "add m peak checks.txt --replace",
-  "remove m peak",
-  "piece m hem hem.txt",
-]
+// Returns each command that loads the image m, where `pattern` is a name in its directory.
+fn image_commands(pattern: Str) -> List<Text> {
+  [
+    "list m",
+    "draw m {pattern}",
+    "passes m {pattern}",
+    "floats m {pattern}",
+    "add m checks checks.txt",
+    "add m {pattern} checks.txt --replace",
+    "remove m {pattern}",
+    "piece m hem hem.txt",
+  ]
+}
 
 test "a missing or damaged image is neither drawn nor saved over" with scenarios {
-  command = each(image_commands)
+  command = each(image_commands("hill"))
   with_tool(() => {
     expect_unchanged(command, failed(2, "m: no such file or folder"))
 
-    write_file("m", peak)
+    write_file("m", hill)
     expect_unchanged(command, failed(2, "that file isn't a pattern memory image"))
 
     var memory = memories.Memory(200)
-    memory.add("peak", [1, 2, 3])
+    memory.add("hill", [1, 2, 3])
     var image = images.encode(memory)
     write_file("m", image)
     expect_unchanged(
@@ -335,13 +333,13 @@ test "a missing or damaged image is neither drawn nor saved over" with scenarios
 test "one malformed pattern spoils the image, wherever it is among good ones" with scenarios {
   malformed = each("first", "middle", "last")
   var memory = memories.Memory(400)
-  for name in ["first", "peak", "middle", "last"] {
-    memory.add(name, if name == malformed { [1, 2, 3] } else { blocks.encode(charts.parse(peak)) })
+  for name in ["first", "hill", "middle", "last"] {
+    memory.add(name, if name == malformed { [1, 2, 3] } else { blocks.encode(charts.parse(hill)) })
   }
 
   with_tool(() => {
     write_file("m", images.encode(memory))
-    for command in image_commands {
+    for command in image_commands("hill") {
       expect_unchanged(
         command,
         failed(2, "the image is damaged: it has a pattern that can't be knitted"),
@@ -353,7 +351,7 @@ test "one malformed pattern spoils the image, wherever it is among good ones" wi
 test "a block that's marked as a piece, but can't be read, is called a pattern" with scenarios {
   with_tool(() => {
     store_by_hand(["000b0000"])
-    for command in image_commands {
+    for command in image_commands("hand") {
       expect_unchanged(
         command,
         failed(2, "the image is damaged: it has a pattern that can't be knitted"),
@@ -377,7 +375,7 @@ test "names and sizes are checked on the command line" with scenarios {
 test "list shows the directory, the holes and the free space" with scenarios {
   with_image(128, () => {
     expect run_command("add m checks checks.txt") == printed("")
-    expect run_command("remove m peak") == printed("")
+    expect run_command("remove m hill") == printed("")
     expect run_command("list m") == printed("""
       name    width  rows  yarns  passes  bytes  address
       checks      2     2      2       4     43       74
@@ -398,7 +396,7 @@ test "list puts each number in its own column" with scenarios {
     expect run_command("add m steps steps.txt") == printed("")
     expect run_command("list m") == printed("""
       name   width  rows  yarns  passes  bytes  address
-      peak       8     2      2       4     51       97
+      hill       8     2      2       4     51       97
       steps      5     4      3       9     59       58
       [DDDDDDDDDDDDDDDDDDDDDDDDDD...###################################]
       2 patterns, 6 of 128 bytes free
@@ -558,7 +556,7 @@ test "the machine knits what was charted, and the commands show what it does" (s
     write_file("wide.txt", text)
     expect run_command("add m wide wide.txt --max-float 199") == printed("")
     patterns = knit_image()
-    expect patterns.map(knitted => knitted.drawing()) == [peak, text]
+    expect patterns.map(knitted => knitted.drawing()) == [hill, text]
     expect run_command("draw m wide") == printed(text)
     for at, pass in patterns[1].passes { expect pass.has_note == changes_yarn(patterns[1], at) }
     expect_passes_shown(patterns[1])
@@ -633,8 +631,8 @@ test "whatever passes are stored, floats gives their strands or says that it can
     }
 
     // Either way, the image isn't damaged.
-    expect run_command("add m peak peak.txt --max-float 7") == printed("")
-    expect run_command("floats m peak") == run_command("floats peak.txt")
+    expect run_command("add m hill hill.txt --max-float 7") == printed("")
+    expect run_command("floats m hill") == run_command("floats hill.txt")
     expect run_command("draw m hand") == printed(knitted.drawing())
     expect_passes_shown(knitted)
   })
@@ -651,12 +649,12 @@ test "after any additions and removals, the machine knits just the charts that w
   with_image(250, () => {
     // This has each chart's text, and the bytes that it takes.
     var kept = Map<Text, (Text, Int)>()
-    kept["peak"] = (peak, 51)
+    kept["hill"] = (hill, 51)
     for step in steps {
       before = read_file_bytes("m")
       (command, is_accepted) = match step {
         :add(label, plain_rows) => {
-          text = peak + "########\n".repeat(plain_rows)
+          text = hill + "########\n".repeat(plain_rows)
           write_file("next.txt", text)
           fits = kept.values().sum(((_, bytes)) => bytes) + 51 + plain_rows <= 250 - 12
           is_added = fits and not kept.has(label.name)
@@ -677,9 +675,9 @@ test "after any additions and removals, the machine knits just the charts that w
 // This leaves room for just one more pattern. If that's tall.txt, checks has to move.
 fn with_hole(scene: fn()) {
   with_image(108, () => {
-    write_file("tall.txt", peak + "########\n".repeat(2))
+    write_file("tall.txt", hill + "########\n".repeat(2))
     expect run_command("add m checks checks.txt") == printed("")
-    expect run_command("remove m peak") == printed("")
+    expect run_command("remove m hill") == printed("")
     scene()
   })
 }
@@ -701,7 +699,7 @@ test "two commands at once act as if one ran after the other" with scenarios {
 }
 
 test "a replacement and a piece that it wouldn't suit are never both saved" with scenarios {
-  commands: List<Text> = ["add m checks peak.txt --replace", "piece m yoke yoke.txt"]
+  commands: List<Text> = ["add m checks hill.txt --replace", "piece m yoke yoke.txt"]
   first = each(0, 1)
   with_image(300, () => {
     write_file("yoke.txt", "needles 4\nchecks 2 on a\n")
@@ -796,13 +794,6 @@ test "a save that's stopped by a full disk or a missing folder gives just that r
     expect_unchanged(command, failed(2, "{command.words().list()[1]}: the disk is full"))
   })
 }
-
-const shop_charts: List<(Text, Text)> = [
-  ("peak", ". = cream\n# = navy\n\n..#.\n.###\n"),
-  ("bud", "g = green\no = red\n. = cream\n\n...g...\nooooooo\n.o...o.\n...o...\n"),
-]
-
-const cuff = "needles 11\n\npeak 1 at 2\nbud 3 on .\npeak 3\n"
 
 // Makes the image m without the commands, which would refuse a piece that breaks a rule.
 fn store_pieces(named_charts: [(Text, Text)], named_plans: [(Text, Text)]) {
@@ -909,7 +900,7 @@ test "one piece that breaks a rule spoils the image" with scenarios {
   clashing: List<(Text, Text)> = [("tan", ". = tan\n.\n"), ("snow", "s = cream\ns\n")]
   with_tool(() => {
     store_pieces(shop_charts + clashing, [("cuff", cuff), ("bad", "needles 6\n{band}\npeak 1")])
-    for command in image_commands + ["draw m cuff", "remove m bad"] {
+    for command in image_commands("peak") + ["draw m cuff", "remove m bad"] {
       expect_unchanged(
         command,
         failed(2, "the image is damaged: it has a piece that can't be knitted"),
@@ -1057,7 +1048,7 @@ const revised_peak = ". = cream\n# = teal\no = gold\n\n...#..\n..#o#.\n.#####\n"
 test "a piece knits the chart that replaces its pattern, and not one that's refused"
     with scenarios {
   with_tool(() => {
-    write_file("peak.txt", ". = cream\n# = navy\n\n..#.\n.###\n")
+    write_file("peak.txt", peak)
     write_file("cuff.txt", "needles 10\n\npeak 4\n")
     write_file("peak2.txt", revised_peak)
     write_file(
@@ -1105,20 +1096,20 @@ test "a replacement is counted and placed as if the old pattern had been removed
   // This fits the old hole, fills it, needs gathering, takes the last byte or is one too many.
   text = each(
     checks,
-    peak,
-    peak + "########\n",
-    peak + "########\n".repeat(2),
-    peak + "########\n".repeat(3),
+    hill,
+    hill + "########\n",
+    hill + "########\n".repeat(2),
+    hill + "########\n".repeat(3),
   )
   with_image(108, () => {
     write_file("c.txt", text)
     expect run_command("add m checks checks.txt") == printed("")
     before = read_file_bytes("m")
     write_file("other", before else panic("the image was made"))
-    expect run_command("remove other peak") == printed("")
+    expect run_command("remove other hill") == printed("")
 
-    result = run_command("add other peak c.txt")
-    expect run_command("add m peak c.txt --replace") == result
+    result = run_command("add other hill c.txt")
+    expect run_command("add m hill c.txt --replace") == result
     expect read_file_bytes("m")
       == if result.exit_code == 0 { read_file_bytes("other") } else { before }
   })
@@ -1192,13 +1183,13 @@ test "a replacement warns of a long float that it gives a piece" with scenarios 
 
 test "a mistyped name is added, with a warning that nothing was replaced" with scenarios {
   with_image(200, () => {
-    expect run_command("add m Peak checks.txt --replace")
-      == warned(["Peak is new, so nothing was replaced"])
-    expect run_command("draw m Peak") == printed(checks)
-    expect run_command("draw m peak") == printed(peak)
-    expect run_command("add m peek peak.txt --replace") == warned([
-      "peek is new, so nothing was replaced",
-      "peek is stored, but has 1 float longer than 5 stitches (the longest is 7)",
+    expect run_command("add m Hill checks.txt --replace")
+      == warned(["Hill is new, so nothing was replaced"])
+    expect run_command("draw m Hill") == printed(checks)
+    expect run_command("draw m hill") == printed(hill)
+    expect run_command("add m hull hill.txt --replace") == warned([
+      "hull is new, so nothing was replaced",
+      "hull is stored, but has 1 float longer than 5 stitches (the longest is 7)",
     ])
   })
 }

@@ -1,10 +1,9 @@
 import codec
 import ./blocks
 import ./piece_blocks
+import ./samples { shop_charts }
 
-const stored_charts: List<(Text, Text)> = [
-  ("peak", ". = cream\n# = navy\n\n..#.\n.###\n"),
-  ("bud", "g = green\no = red\n. = cream\n\n...g...\nooooooo\n.o...o.\n...o...\n"),
+const one_row_charts: List<(Text, Text)> = [
   ("plain", "xg\n"),
   ("gold", "g = gold\n\ng\n"),
   ("leaf", "v = green\n\nv\n"),
@@ -12,7 +11,9 @@ const stored_charts: List<(Text, Text)> = [
 
 fn shop() -> Catalog {
   var memory = memories.Memory(2048)
-  for (name, text) in stored_charts { memory.add(name, blocks.encode(charts.parse(text))) }
+  for (name, text) in shop_charts + one_row_charts {
+    memory.add(name, blocks.encode(charts.parse(text)))
+  }
 
   // An earlier version of `add` accepted this.
   twins = Chart { ..charts.parse("ab"), key: Map.of_pairs([('a', "tan"), ('b', "tan")]) }

@@ -1,6 +1,18 @@
-// Generated charts for the other tests.
+// Charts and plans for the other tests, both fixed and generated.
 import random
 import ./charts { Chart, Width, Yarn }
+
+pub const checks = "ab\nba\n"
+pub const hill = ". = cream\n# = red\n\n...#....\n..###...\n"
+pub const sprig = ". = cream\no = moss\n\n..o...\noo..oo\n"
+pub const peak = ". = cream\n# = navy\n\n..#.\n.###\n"
+const bud = "g = green\no = red\n. = cream\n\n...g...\nooooooo\n.o...o.\n...o...\n"
+
+// Most of the tests' pieces are made of these.
+pub const shop_charts: List<(Text, Text)> = [("peak", peak), ("bud", bud)]
+
+pub const cuff = "needles 11\n\npeak 1 at 2\nbud 3 on .\npeak 3\n"
+pub const hem = "needles 5\nchecks 3\n"
 
 type Shade = Int where 0 <= it < 4
 type SmallWidth = Int where 1 <= it <= 18

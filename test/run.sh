@@ -18,9 +18,9 @@ expect_text() {
   grep -qF -- "$2" "$1" || { echo "expected '$2' in $1, but got: $(cat "$1")"; exit 1; }
 }
 
-printf '...#....\n..###...\n' > peak.txt
-expect_exit 0 "$PROGRAM" draw peak.txt
-diff peak.txt out
+printf '...#....\n..###...\n' > hill.txt
+expect_exit 0 "$PROGRAM" draw hill.txt
+diff hill.txt out
 
 expect_exit 2 "$PROGRAM" draw missing
 expect_text err 'no such file or folder'
@@ -75,7 +75,7 @@ expect_text out '1,235 rows, 2,470 passes, 1,235 yarn changes'
 # Additions that run side by side are all kept.
 expect_exit 0 "$PROGRAM" new shared.img
 for number in 1 2 3 4 5 6 7 8; do
-  "$PROGRAM" add shared.img "peak$number" peak.txt --max-float 7 &
+  "$PROGRAM" add shared.img "hill$number" hill.txt --max-float 7 &
 done
 wait
 expect_exit 0 "$PROGRAM" list shared.img
@@ -104,13 +104,13 @@ expect_text out 'no floats'
 expect_text out '2,000 rows, 400,000 passes'
 
 # A refusal names every piece that uses the pattern, however many there are.
-printf 'needles 200\npeak 2000\n' > front.txt
+printf 'needles 200\nhill 2000\n' > front.txt
 expect_exit 0 "$PROGRAM" new many.img --size 65535
-expect_exit 0 "$PROGRAM" add many.img peak peak.txt
+expect_exit 0 "$PROGRAM" add many.img hill hill.txt
 for number in $(seq 300); do
   expect_exit 0 "$PROGRAM" piece many.img "sweater_front$number" front.txt
 done
-expect_exit 1 "$PROGRAM" remove many.img peak
+expect_exit 1 "$PROGRAM" remove many.img hill
 expect_text err "$(seq -s ', ' -f 'sweater_front%g' 300)"
 expect_exit 0 "$PROGRAM" list many.img
 expect_text out '1 pattern, 300 pieces, '
@@ -118,20 +118,20 @@ expect_text out '1 pattern, 300 pieces, '
 # So does a replacement that would break them, and one that suits them reaches the last.
 printf '# = red\n#\n' > red.txt
 printf '# = navy\n#\n' > navy.txt
-printf 'needles 200\npeak 1999\nred 1\n' > back.txt
+printf 'needles 200\nhill 1999\nred 1\n' > back.txt
 expect_exit 0 "$PROGRAM" add many.img red red.txt
 for number in $(seq 300); do
   expect_exit 0 "$PROGRAM" piece many.img "sweater_back$number" back.txt
 done
 cp many.img before.img
-expect_exit 1 "$PROGRAM" add many.img peak navy.txt --replace
+expect_exit 1 "$PROGRAM" add many.img hill navy.txt --replace
 expect_text err "$(seq -s ', ' -f "sweater_back%g ('#' is named both \"red\" and \"navy\")" 300)"
 cmp many.img before.img
-expect_exit 0 "$PROGRAM" add many.img peak red.txt --replace
+expect_exit 0 "$PROGRAM" add many.img hill red.txt --replace
 expect_exit 0 "$PROGRAM" floats many.img sweater_back300
 expect_text out 'no floats'
 
 # One that gives them all long floats warns of each, in the directory's order.
-expect_exit 0 "$PROGRAM" add many.img peak peak.txt --replace
-{ echo peak; seq -f 'sweater_front%g' 300; seq -f 'sweater_back%g' 300; } > names
+expect_exit 0 "$PROGRAM" add many.img hill hill.txt --replace
+{ echo hill; seq -f 'sweater_front%g' 300; seq -f 'sweater_back%g' 300; } > names
 cut -d ' ' -f 3 err | diff names -
