@@ -15,6 +15,8 @@ pub data Knitted {
   bands: List<Band> = [],  // Only a piece has any.
 }
 
+pub fn Knitted.is_piece(self) -> Bool { not @bands.is_empty() }
+
 // `at` and `ground` are 0 if they aren't given.
 pub data Band { pattern: Text, rows: Int, at: Int, ground: Int }
 
@@ -112,7 +114,7 @@ fn lay_row(band: Band, source: Knitted, row: Int, width: Int) -> List<Char>? {
 pub fn knit_piece(width: Int, bands: [Band], stored: [Knitted]) -> Knitted? {
   var sources = List<Knitted>(), rows = List<Text>(), passes = List<KnittedPass>()
   for band in bands {
-    source = try stored.first_where(each => each.name == band.pattern and each.bands.is_empty())
+    source = try stored.first_where(each => each.name == band.pattern and not each.is_piece())
     sources.push(source)
     for count in 0..band.rows {
       row = count % source.rows.size
@@ -191,3 +193,31 @@ pub fn Knitted.drawing(self) -> Text {
   fabric = @rows.reversed().join("\n") + "\n"
   if key == "" { fabric } else { "{key}\n{fabric}" }
 }
+
+pub fn Knitted.changes_yarn(self, at: Int) -> Bool {
+  at == 0 or @passes[at - 1].symbol != @passes[at].symbol
+}
+
+// Returns how many stitches each pass is carried behind, from each of its stitches to the next.
+pub fn Knitted.strands(self) -> List<Int> {
+  @passes.flat_map(pass => {
+    first = pass.needles.find('1') else return List<Int>()
+    gaps = "{pass.needles[first + 1..]}{pass.needles[..first]}".split('1').map(gap => gap.size)
+
+    // The last gap is across the join, which a piece doesn't have.
+    if @is_piece() { copy gaps[..gaps.size - 1] } else { gaps }
+  })
+}
+
+pub fn Knitted.first_unmeasurable_row(self) -> Int? {
+  var seen = Set<(Int, Char)>()
+  for pass in @passes {
+    if not pass.needles.has('1') or seen.has((pass.row, pass.symbol)) { return pass.row }
+    seen.add((pass.row, pass.symbol))
+  }
+
+  none
+}
+
+// Leaves out the name and the place in the image, as `knit_piece` does.
+pub fn Knitted.fabric(self) -> Knitted { Knitted { ..self, name: "", address: 0, size: 0 } }

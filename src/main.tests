@@ -526,16 +526,12 @@ fn expect_listed(patterns: [Knitted]) {
   lines =
     run_command("list m").stdout.replace(",", "").lines().map(line => line.words().list().join(" "))
   for at, knitted in patterns {
-    Knitted { name, address, size, width, passes: sequence, rows, bands, .. } = knitted
+    Knitted { name, address, size, width, passes: sequence, rows, .. } = knitted
     yarns = Set.of(sequence.map(pass => pass.symbol))
-    kind = if bands.is_empty() { "" } else { " piece" }
+    kind = if knitted.is_piece() { " piece" } else { "" }
     expect lines[at + 1]
       == "{name} {width} {rows.size} {yarns.size} {sequence.size} {20 + size} {address}{kind}"
   }
-}
-
-fn changes_yarn(knitted: Knitted, at: Int) -> Bool {
-  at == 0 or knitted.passes[at - 1].symbol != knitted.passes[at].symbol
 }
 
 fn expect_passes_shown(knitted: Knitted) {
@@ -545,7 +541,7 @@ fn expect_passes_shown(knitted: Knitted) {
   for at, pass in knitted.passes {
     words = lines[at + 1].words().list()
     expect words[..4].join(" ") == "{pass.row} {at + 1} {pass.symbol} {pass.needles}"
-    expect (words.size > 4) == changes_yarn(knitted, at)
+    expect (words.size > 4) == knitted.changes_yarn(at)
   }
 }
 
@@ -558,7 +554,7 @@ test "the machine knits what was charted, and the commands show what it does" (s
     patterns = knit_image()
     expect patterns.map(knitted => knitted.drawing()) == [hill, text]
     expect run_command("draw m wide") == printed(text)
-    for at, pass in patterns[1].passes { expect pass.has_note == changes_yarn(patterns[1], at) }
+    for at, pass in patterns[1].passes { expect pass.has_note == patterns[1].changes_yarn(at) }
     expect_passes_shown(patterns[1])
     expect_listed(patterns)
   })
@@ -592,27 +588,6 @@ fn store_any_pattern(seed: u64, size: MemorySize = 200) {
   store_by_hand(start + notes + bits, size)
 }
 
-// Returns how many stitches each pass is carried behind, from each of its stitches to the next.
-fn strands(knitted: Knitted) -> List<Int> {
-  knitted.passes.flat_map(pass => {
-    first = pass.needles.find('1') else return List<Int>()
-    gaps = "{pass.needles[first + 1..]}{pass.needles[..first]}".split('1').map(gap => gap.size)
-
-    // The last gap is across the join, which a piece doesn't have.
-    if knitted.bands.is_empty() { gaps } else { copy gaps[..gaps.size - 1] }
-  })
-}
-
-fn first_unmeasurable_row(knitted: Knitted) -> Int? {
-  var seen = Set<(Int, Char)>()
-  for pass in knitted.passes {
-    if not pass.needles.has('1') or seen.has((pass.row, pass.symbol)) { return pass.row }
-    seen.add((pass.row, pass.symbol))
-  }
-
-  none
-}
-
 test "whatever passes are stored, floats gives their strands or says that it can't" (seed: u64)
     with scenarios {
   with_tool(() => {
@@ -620,10 +595,10 @@ test "whatever passes are stored, floats gives their strands or says that it can
     knitted = knit_image()[0]
     for limit in 0..=8 {
       result = run_command("floats m hand --max-float {limit}")
-      if first_unmeasurable_row(knitted) is some(row) {
+      if knitted.first_unmeasurable_row() is some(row) {
         expect result == unmeasured("hand", row)
       } else {
-        long = strands(knitted).filter(length => length > limit)
+        long = knitted.strands().filter(length => length > limit)
         listed = result.stdout.lines().filter_map(line => line.words().get(2)?.to_int())
         expect listed.sorted() == long.sorted()
         expect result.exit_code == if long.is_empty() { 0 } else { 1 }
@@ -1219,7 +1194,7 @@ fn any_chart(edit rng: random.Rng) -> Text {
 
 // Most of these bands name a stored pattern.
 fn any_band(edit rng: random.Rng, width: Int, stored: [Knitted]) -> machine.Band {
-  names = stored.filter(each => each.bands.is_empty() or rng.below(12) == 0).map(each => each.name)
+  names = stored.filter(each => not each.is_piece() or rng.below(12) == 0).map(each => each.name)
   machine.Band {
     pattern: rng.choice(names) else "gone",
     rows: 1 + rng.below(6),
@@ -1257,8 +1232,6 @@ fn expect_piece_shown(piece: Knitted) {
   expect result.exit_code == if seen.is_empty() { 0 } else { 1 }
 }
 
-fn fabric_of(knitted: Knitted) -> Knitted { Knitted { ..knitted, name: "", address: 0, size: 0 } }
-
 // Each of these tries one command on the image, and checks whether it was right to accept it.
 
 fn try_any_piece(edit rng: random.Rng, name: Str, stored: [Knitted], free: Int) -> Bool {
@@ -1270,7 +1243,8 @@ fn try_any_piece(edit rng: random.Rng, name: Str, stored: [Knitted], free: Int) 
     expected is not none and 24 + 23 * bands.size <= free and stored.all(each => each.name != name)
   expect run_command("piece m {name} p.txt").exit_code == if is_accepted { 0 } else { 1 }
   if is_accepted {
-    expect knit_image().first_where(each => each.name == name).map(fabric_of) == expected
+    expect knit_image().first_where(each => each.name == name).map(each => each.fabric())
+      == expected
   }
 
   is_accepted
@@ -1308,10 +1282,10 @@ test "whatever is added, removed or gathered, each piece is knitted and shown as
       }
 
       now = knit_image()
-      expect now.filter(each => each.name != name).map(fabric_of)
-        == was.filter(each => each.name != name).map(fabric_of)
+      expect now.filter(each => each.name != name).map(each => each.fabric())
+        == was.filter(each => each.name != name).map(each => each.fabric())
       expect_listed(now)
-      for piece in now.filter(each => not each.bands.is_empty()) { expect_piece_shown(piece) }
+      for piece in now.filter(each => each.is_piece()) { expect_piece_shown(piece) }
     }
   })
 }
@@ -1329,10 +1303,10 @@ fn fabrics_with(pattern: Knitted, others: [Knitted]) -> Map<Text, Knitted>? {
   stored = others + [pattern]
   var fabrics = Map<Text, Knitted>()
   for knitted in stored {
-    fabrics[knitted.name] = if knitted.bands.is_empty() {
-      fabric_of(knitted)
-    } else {
+    fabrics[knitted.name] = if knitted.is_piece() {
       try machine.knit_piece(knitted.width, knitted.bands, stored)
+    } else {
+      knitted.fabric()
     }
   }
 
@@ -1346,10 +1320,10 @@ fn try_any_replacement(edit rng: random.Rng, name: Str, stored: [Knitted]) -> Bo
   expected = fabrics_with(pattern, others)
   is_accepted = expected is not none
     and 12 + (others + [pattern]).sum(each => 20 + each.size) <= 450
-    and stored.all(each => each.name != name or each.bands.is_empty())
+    and stored.all(each => each.name != name or not each.is_piece())
   expect run_command("add m {name} c.txt --replace").exit_code == if is_accepted { 0 } else { 1 }
   if is_accepted {
-    expect Map.of(knit_image(), each => (each.name, fabric_of(each))) == expected
+    expect Map.of(knit_image(), each => (each.name, each.fabric())) == expected
     expect run_command("draw m {name}") == run_command("draw c.txt")
   }
 
@@ -1372,7 +1346,7 @@ test "whatever is replaced, each piece is knitted and shown from its plan and th
       } else if try_any_replacement(edit rng, name, was) {
         now = knit_image()
         expect_listed(now)
-        for piece in now.filter(each => not each.bands.is_empty()) { expect_piece_shown(piece) }
+        for piece in now.filter(each => each.is_piece()) { expect_piece_shown(piece) }
       } else {
         expect read_file_bytes("m") == before
       }
@@ -1421,7 +1395,7 @@ fn for_any_changes(seed: u64, check: fn(Attempt)) {
 }
 
 fn float_warning(knitted: Knitted, limit: Int) -> Text? {
-  long = strands(knitted).filter(length => length > limit)
+  long = knitted.strands().filter(length => length > limit)
   summary = "{long.size.with_noun("float")} longer than {limit.with_noun("stitch", "stitches")}"
   "{knitted.name} is stored, but has {summary} (the longest is {try long.max()})"
 }
@@ -1460,7 +1434,7 @@ test "a message about a name that's taken or unknown says what's really stored" 
     Attempt { action, name, result, was, now, .. } = attempt
     unknown = failed(1, "there's no pattern or piece named {name}")
     if was.first_where(each => each.name == name) is some(owner) {
-      kind = if owner.bands.is_empty() { "pattern" } else { "piece" }
+      kind = if owner.is_piece() { "piece" } else { "pattern" }
       if action is :add or result.stderr.contains("already") {
         expect result == failed(1, "there's already a {kind} named {name}")
       }
