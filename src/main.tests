@@ -5,7 +5,7 @@ import server/scenarios {
   CommandResult, check_all_or_nothing, check_concurrent, read_file_bytes, run_command, write_file,
 }
 import ./machine { Knitted }
-import ./samples { WideSample, checks, cuff, hem, hill, peak, shop_charts, sprig }
+import ./samples { WideSample, checks, cuff, hem, hill, peak, shop_charts, sprig, taller_hill }
 
 fn with_tool(scene: fn()) {
   scenarios.run(
@@ -145,8 +145,8 @@ test "a stored pattern is shown just as its chart is" with scenarios {
 
 test "add warns of long floats, and stores the pattern" with scenarios {
   with_image(200, () => {
-    warning = "warning: again is stored, but has 1 float longer than 5 stitches (the longest is 7)"
-    expect run_command("add m again hill.txt") == CommandResult { stderr: "knit: {warning}\n" }
+    warning = "again is stored, but has 1 float longer than 5 stitches (the longest is 7)"
+    expect run_command("add m again hill.txt") == warned([warning])
     expect run_command("draw m again") == printed(hill)
   })
 }
@@ -250,21 +250,15 @@ test "a chart with more yarns than a block can count is refused" with scenarios 
 
 test "free space is gathered for a pattern that fits, and not for one that's refused"
     with scenarios {
-  with_image(108, () => {
-    expect run_command("add m checks checks.txt") == printed("")
-    expect run_command("remove m hill") == printed("")
-
-    // hill would just fill its hole again, and each plain row takes one more byte.
-    write_file("tall.txt", hill + "########\n".repeat(3))
+  with_hole(() => {
+    write_file("too_tall.txt", taller_hill(3))
     expect_unchanged(
-      "add m tall tall.txt",
+      "add m tall too_tall.txt",
       failed(1, "tall won't fit: it needs 54 bytes, with 53 free in all"),
     )
 
-    tall = hill + "########\n".repeat(2)
-    write_file("tall.txt", tall)
     expect run_command("add m tall tall.txt --max-float 7") == printed("")
-    expect run_command("draw m tall") == printed(tall)
+    expect run_command("draw m tall") == printed(taller_hill(2))
     expect run_command("draw m checks") == printed(checks)
   })
 }
@@ -373,9 +367,7 @@ test "names and sizes are checked on the command line" with scenarios {
 }
 
 test "list shows the directory, the holes and the free space" with scenarios {
-  with_image(128, () => {
-    expect run_command("add m checks checks.txt") == printed("")
-    expect run_command("remove m hill") == printed("")
+  with_hole(size: 128, () => {
     expect run_command("list m") == printed("""
       name    width  rows  yarns  passes  bytes  address
       checks      2     2      2       4     43       74
@@ -629,7 +621,7 @@ test "after any additions and removals, the machine knits just the charts that w
       before = read_file_bytes("m")
       (command, is_accepted) = match step {
         :add(label, plain_rows) => {
-          text = hill + "########\n".repeat(plain_rows)
+          text = taller_hill(plain_rows)
           write_file("next.txt", text)
           fits = kept.values().sum(((_, bytes)) => bytes) + 51 + plain_rows <= 250 - 12
           is_added = fits and not kept.has(label.name)
@@ -647,10 +639,11 @@ test "after any additions and removals, the machine knits just the charts that w
   })
 }
 
-// This leaves room for just one more pattern. If that's tall.txt, checks has to move.
-fn with_hole(scene: fn()) {
-  with_image(108, () => {
-    write_file("tall.txt", hill + "########\n".repeat(2))
+// Makes the image m, with checks below a hole that hill would just fill. At the usual size, there's
+// room for just one more pattern, and if that's tall.txt, checks has to move.
+fn with_hole(size: Int = 108, scene: fn()) {
+  with_image(size, () => {
+    write_file("tall.txt", taller_hill(2))
     expect run_command("add m checks checks.txt") == printed("")
     expect run_command("remove m hill") == printed("")
     scene()
@@ -689,7 +682,7 @@ test "of several replacements of a new name at once, just one says that it's new
     runs = List.filled_by(3, _ => scenarios.start_command("add m checks checks.txt --replace"))
     for process in runs { expect process.wait_for_exit(1m) == 0 }
     expect runs.map(process => process.stderr()).join("")
-      == "knit: warning: checks is new, so nothing was replaced\n"
+      == warned(["checks is new, so nothing was replaced"]).stderr
   })
 }
 
@@ -901,8 +894,8 @@ fn with_shop(size: Int, scene: fn()) {
 test "piece stores a plan, and warns of long floats" with scenarios {
   with_shop(2048, () => {
     before = read_file_bytes("m")
-    warning = "warning: cuff is stored, but has 1 float longer than 5 stitches (the longest is 7)"
-    expect run_command("piece m cuff cuff.txt") == CommandResult { stderr: "knit: {warning}\n" }
+    warning = "cuff is stored, but has 1 float longer than 5 stitches (the longest is 7)"
+    expect run_command("piece m cuff cuff.txt") == warned([warning])
     expect_unchanged("remove m bud", failed(1, "bud can't be removed, since it's used by cuff"))
     expect_cuff_shown()
 
@@ -1069,13 +1062,7 @@ test "a piece knits the chart that replaces its pattern, and not one that's refu
 
 test "a replacement is counted and placed as if the old pattern had been removed" with scenarios {
   // This fits the old hole, fills it, needs gathering, takes the last byte or is one too many.
-  text = each(
-    checks,
-    hill,
-    hill + "########\n",
-    hill + "########\n".repeat(2),
-    hill + "########\n".repeat(3),
-  )
+  text = each(checks, hill, taller_hill(1), taller_hill(2), taller_hill(3))
   with_image(108, () => {
     write_file("c.txt", text)
     expect run_command("add m checks checks.txt") == printed("")

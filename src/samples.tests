@@ -8,6 +8,9 @@ pub const sprig = ". = cream\no = moss\n\n..o...\noo..oo\n"
 pub const peak = ". = cream\n# = navy\n\n..#.\n.###\n"
 const bud = "g = green\no = red\n. = cream\n\n...g...\nooooooo\n.o...o.\n...o...\n"
 
+// Each plain row takes one more byte.
+pub fn taller_hill(plain_rows: Int) -> Text { hill + "########\n".repeat(plain_rows) }
+
 // Most of the tests' pieces are made of these.
 pub const shop_charts: List<(Text, Text)> = [("peak", peak), ("bud", bud)]
 
