@@ -6,24 +6,21 @@ import server/scenarios {
 }
 import ./machine { Knitted }
 import ./samples { WideSample, checks, cuff, hem, hill, peak, shop_charts, sprig, taller_hill }
+import ./commands/expectations {
+  expect_listed, expect_passes_shown, expect_piece_shown, expect_unchanged, failed, knit_image,
+  printed, warned,
+}
+import ./commands/scenes {
+  store_any_pattern, store_by_hand, store_pieces, with_hole, with_image, with_shop,
+}
 
-fn with_tool(scene: fn()) {
+pub fn with_tool(scene: fn()) {
   scenarios.run(
     main,
     autostart: false,
     files: [("hill.txt", hill), ("checks.txt", checks), ("hem.txt", hem)],
     scene,
   )
-}
-
-fn printed(stdout: Str) -> CommandResult { CommandResult { stdout } }
-
-fn failed(exit_code: u8, message: Str) -> CommandResult {
-  CommandResult { exit_code, stderr: "knit: {message}\n" }
-}
-
-fn warned(warnings: [Text]) -> CommandResult {
-  CommandResult { stderr: warnings.map(warning => "knit: warning: {warning}\n").join("") }
 }
 
 test "draw shows a chart, and its repeats" with scenarios {
@@ -118,21 +115,6 @@ test "a float's length counts its stitches on both sides of the join" with scena
     expect run_command("floats sprig.txt --max-float 3")
       == CommandResult { exit_code: 1, stdout: listing }
   })
-}
-
-// Makes the image m, and stores hill, which takes 51 bytes. checks would take 43.
-fn with_image(size: Int, scene: fn()) {
-  with_tool(() => {
-    expect run_command("new m --size {size}") == printed("")
-    expect run_command("add m hill hill.txt --max-float 7") == printed("")
-    scene()
-  })
-}
-
-fn expect_unchanged(arguments: Str, result: CommandResult) {
-  before = read_file_bytes("m")
-  expect run_command(arguments) == result
-  expect read_file_bytes("m") == before
 }
 
 test "a stored pattern is shown just as its chart is" with scenarios {
@@ -397,13 +379,6 @@ test "list puts each number in its own column" with scenarios {
   })
 }
 
-// Makes the image m, with a block that was written by hand from FORMAT.md.
-fn store_by_hand(hex_parts: [Text], size: MemorySize = 64) {
-  var memory = memories.Memory(size)
-  memory.add("hand", codec.from_hex(hex_parts.join("")) else panic("the block is in hex"))
-  write_file("m", images.encode(memory))
-}
-
 test "passes shows the stored order, and not the one that add would choose" with scenarios {
   with_tool(() => {
     store_by_hand(["020200020002", "01610162", "000001000100", "4080"])
@@ -510,33 +485,6 @@ test "an image that's given in place of a chart is recognized" with scenarios {
   })
 }
 
-fn knit_image() -> List<Knitted> {
-  machine.knit_all(read_file_bytes("m") else panic("the image was made"))
-}
-
-fn expect_listed(patterns: [Knitted]) {
-  lines =
-    run_command("list m").stdout.replace(",", "").lines().map(line => line.words().list().join(" "))
-  for at, knitted in patterns {
-    Knitted { name, address, size, width, passes: sequence, rows, .. } = knitted
-    yarns = Set.of(sequence.map(pass => pass.symbol))
-    kind = if knitted.is_piece() { " piece" } else { "" }
-    expect lines[at + 1]
-      == "{name} {width} {rows.size} {yarns.size} {sequence.size} {20 + size} {address}{kind}"
-  }
-}
-
-fn expect_passes_shown(knitted: Knitted) {
-  listing = run_command("passes m {knitted.name}").stdout
-  lines = listing.lines()
-  expect lines.size == knitted.passes.size + 2
-  for at, pass in knitted.passes {
-    words = lines[at + 1].words().list()
-    expect words[..4].join(" ") == "{pass.row} {at + 1} {pass.symbol} {pass.needles}"
-    expect (words.size > 4) == knitted.changes_yarn(at)
-  }
-}
-
 test "the machine knits what was charted, and the commands show what it does" (sample: WideSample)
     with scenarios {
   text = sample.readable_chart().draw()
@@ -550,34 +498,6 @@ test "the machine knits what was charted, and the commands show what it does" (s
     expect_passes_shown(patterns[1])
     expect_listed(patterns)
   })
-}
-
-// Returns the yarn and needle bits of each pass in a row of 8. A pass may be empty or repeat a
-// yarn.
-fn any_row(edit rng: random.Rng) -> List<(Int, Int)> {
-  var yarns: List<Int> = [0, 1, 2], row = List<(Int, Int)>(), needles_left = 0xff
-  rng.shuffle(edit yarns)
-  for at, yarn in yarns {
-    if needles_left == 0 { break }
-    wanted = if at == 2 { 0xff } else if rng.below(12) == 0 { 0 } else { rng.below(256) }
-    row.push((if rng.below(12) == 0 { rng.below(3) } else { yarn }, wanted & needles_left))
-    needles_left &= ~wanted
-  }
-
-  row
-}
-
-fn store_any_pattern(seed: u64, size: MemorySize = 200) {
-  var rng = random.new(seed), notes = List<Text>(), bits = List<Text>()
-  for _ in 0..=rng.below(4) {
-    for (yarn, needles) in any_row(edit rng) {
-      notes.push(bits.size.hex(4) + yarn.hex(2))
-      bits.push(needles.hex(2))
-    }
-  }
-
-  start: List<Text> = ["0803", notes.size.hex(4), bits.size.hex(4), "016101620163"]
-  store_by_hand(start + notes + bits, size)
 }
 
 test "whatever passes are stored, floats gives their strands or says that it can't" (seed: u64)
@@ -636,17 +556,6 @@ test "after any additions and removals, the machine knits just the charts that w
       expect Map.of(knit_image(), knitted => (knitted.name, (knitted.drawing(), 20 + knitted.size)))
         == kept
     }
-  })
-}
-
-// Makes the image m, with checks below a hole that hill would just fill. At the usual size, there's
-// room for just one more pattern, and if that's tall.txt, checks has to move.
-fn with_hole(size: Int = 108, scene: fn()) {
-  with_image(size, () => {
-    write_file("tall.txt", taller_hill(2))
-    expect run_command("add m checks checks.txt") == printed("")
-    expect run_command("remove m hill") == printed("")
-    scene()
   })
 }
 
@@ -763,17 +672,6 @@ test "a save that's stopped by a full disk or a missing folder gives just that r
   })
 }
 
-// Makes the image m without the commands, which would refuse a piece that breaks a rule.
-fn store_pieces(named_charts: [(Text, Text)], named_plans: [(Text, Text)]) {
-  var memory = memories.Memory(1000)
-  for (name, text) in named_plans {
-    memory.add(name, piece_blocks.encode(plans.parse(text).plan))
-  }
-
-  for (name, text) in named_charts { memory.add(name, blocks.encode(charts.parse(text))) }
-  write_file("m", images.encode(memory))
-}
-
 fn expect_cuff_shown() {
   expect run_command("draw m cuff") == printed("""
     . = cream
@@ -874,20 +772,6 @@ test "one piece that breaks a rule spoils the image" with scenarios {
         failed(2, "the image is damaged: it has a piece that can't be knitted"),
       )
     }
-  })
-}
-
-// The patterns take 119 bytes, and the header 12.
-fn with_shop(size: Int, scene: fn()) {
-  with_tool(() => {
-    expect run_command("new m --size {size}") == printed("")
-    for (name, text) in shop_charts {
-      write_file("c.txt", text)
-      expect run_command("add m {name} c.txt --max-float 6") == printed("")
-    }
-
-    write_file("cuff.txt", cuff)
-    scene()
   })
 }
 
@@ -1195,28 +1079,6 @@ fn band_line(band: machine.Band) -> Text {
   if band.at > 0 { line.add(" at {band.at}") }
   if band.ground > 0 and Char.of(u32(band.ground)) is some(symbol) { line.add(" on {symbol}") }
   line
-}
-
-fn expect_piece_shown(piece: Knitted) {
-  expect run_command("draw m {piece.name}") == printed(piece.drawing())
-  expect_passes_shown(piece)
-
-  // Each float is given as its row, its length and its needles.
-  var seen = List<Text>()
-  for row, line in piece.rows {
-    stitches = line.char_list()
-    for at, symbol in stitches {
-      length = stitches[at + 1..].find(symbol) else continue
-      if length == 1 { seen.push("{row + 1} 1 {at + 2}") }
-      if length > 1 { seen.push("{row + 1} {length} {at + 2}-{at + 1 + length}") }
-    }
-  }
-
-  result = run_command("floats m {piece.name} --max-float 0")
-  lines =
-    result.stdout.lines().filter(line => line.starts_with(" ")).map(line => line.words().list())
-  expect lines.map(words => "{words[0]} {words.last_items(2).join(" ")}") == seen
-  expect result.exit_code == if seen.is_empty() { 0 } else { 1 }
 }
 
 // Each of these tries one command on the image, and checks whether it was right to accept it.
