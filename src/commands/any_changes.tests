@@ -2,11 +2,27 @@
 import random
 import server/scenarios { CommandResult, read_file_bytes, run_command, write_file }
 import ../images
-import ../machine { Knitted }
+import ../machine { Band, Knitted }
 import ../main { with_tool }
 import ../memories
 import ./expectations { expect_listed, expect_piece_shown, failed, knit_image, warned }
 import ./scenes { store_any_pattern }
+
+type Action = add | replace | piece | remove
+
+// One command, and what the machine knits from the image before and after it. Its chart is still in
+// c.txt, and `width` and `bands` are its plan.
+data Attempt {
+  action: Action,
+  name: Text,
+  max_float: Int,
+  width: Int,
+  bands: List<Band>,
+  result: CommandResult,
+  image_size: Int,
+  was: List<Knitted>,
+  now: List<Knitted>,
+}
 
 // A few of these charts have a key that clashes with the others'.
 fn any_chart(edit rng: random.Rng) -> Text {
@@ -25,9 +41,9 @@ fn any_chart(edit rng: random.Rng) -> Text {
 }
 
 // Most of these bands name a stored pattern.
-fn any_band(edit rng: random.Rng, width: Int, stored: [Knitted]) -> machine.Band {
+fn any_band(edit rng: random.Rng, width: Int, stored: [Knitted]) -> Band {
   names = stored.filter(each => not each.is_piece() or rng.below(12) == 0).map(each => each.name)
-  machine.Band {
+  Band {
     pattern: rng.choice(names) else "gone",
     rows: 1 + rng.below(6),
     at: if rng.below(2) == 0 { 0 } else { 1 + rng.below(width) },
@@ -35,67 +51,50 @@ fn any_band(edit rng: random.Rng, width: Int, stored: [Knitted]) -> machine.Band
   }
 }
 
-fn band_line(band: machine.Band) -> Text {
+fn band_line(band: Band) -> Text {
   var line = "{band.pattern} {band.rows}"
   if band.at > 0 { line.add(" at {band.at}") }
   if band.ground > 0 and Char.of(u32(band.ground)) is some(symbol) { line.add(" on {symbol}") }
   line
 }
 
-// Each of these tries one command on the image, and checks whether it was right to accept it.
-
-fn try_any_piece(edit rng: random.Rng, name: Str, stored: [Knitted], free: Int) -> Bool {
-  width = 1 + rng.below(if rng.below(4) == 0 { 200 } else { 16 })
-  bands = List.filled_by(1 + rng.below(3), _ => any_band(edit rng, width, stored))
-  write_file("p.txt", "needles {width}\n{bands.reversed().map(band_line).join("\n")}")
-  expected = machine.knit_piece(width, bands, stored)
-  is_accepted =
-    expected is not none and 24 + 23 * bands.size <= free and stored.all(each => each.name != name)
-  expect run_command("piece m {name} p.txt").exit_code == if is_accepted { 0 } else { 1 }
-  if is_accepted {
-    expect knit_image().first_where(each => each.name == name).map(each => each.fabric())
-      == expected
-  }
-
-  is_accepted
+// The names differ by a slip of the hand. More often than chance would have it, the name suits the
+// action, by being taken or by being free.
+fn any_name(edit rng: random.Rng, action: Action, stored: [Knitted]) -> Text {
+  names: List<Text> = ["hand", "Hand", "hand.", "hands", "rib", "Rib", "rib.", "ribs", "rib2"]
+  wants_taken = action is :replace | :remove
+  suitable = names.filter(name => stored.any(each => each.name == name) == wants_taken)
+  if rng.below(2) == 0 and rng.choice(suitable) is some(name) { return name }
+  names[rng.below(names.size)]
 }
 
-fn try_removal(name: Str, stored: [Knitted]) -> Bool {
-  is_used = stored.any(each => each.bands.any(band => band.pattern == name))
-  is_accepted = not is_used and stored.any(each => each.name == name)
-  expect run_command("remove m {name}").exit_code == if is_accepted { 0 } else { 1 }
-  is_accepted
-}
-
-test "whatever is added, removed or gathered, each piece is knitted and shown as it was planned" (
-  seed: u64,
-) with scenarios {
+// Whatever else is checked, a command that fails has to leave the file as it was.
+fn for_any_changes(seed: u64, check: fn(Attempt)) {
+  actions: List<Action> = [:add, :replace, :replace, :piece, :piece, :piece, :remove]
   with_tool(() => {
     var rng = random.new(seed)
-    store_any_pattern(seed, size: 450)
-    for _ in 0..30 {
+    image_size = if rng.below(2) == 0 { 450 } else { 600 }
+    store_any_pattern(seed, image_size)
+    for _ in 0..80 {
       before = read_file_bytes("m")
       was = knit_image()
-      name = "n{rng.below(7)}"
-      is_accepted = match rng.below(4) {
-        0 => {
-          write_file("c.txt", any_chart(edit rng))
-          run_command("add m {name} c.txt").exit_code == 0
-        }
-        1 => try_removal(name, was)
-        else => try_any_piece(edit rng, name, was, 450 - 12 - was.sum(each => 20 + each.size))
-      }
+      action = actions[rng.below(actions.size)]
+      name = any_name(edit rng, action, was)
+      max_float = rng.below(7)
+      width = 1 + rng.below(if rng.below(4) == 0 { 200 } else { 16 })
+      bands = List.filled_by(1 + rng.below(3), _ => any_band(edit rng, width, was))
+      write_file("p.txt", "needles {width}\n{bands.reversed().map(band_line).join("\n")}")
+      write_file("c.txt", any_chart(edit rng))
+      result = run_command(match action {
+        :add => "add m {name} c.txt --max-float {max_float}"
+        :replace => "add m {name} c.txt --replace --max-float {max_float}"
+        :piece => "piece m {name} p.txt --max-float {max_float}"
+        :remove => "remove m {name}"
+      })
 
-      if not is_accepted {
-        expect read_file_bytes("m") == before
-        continue
-      }
-
+      expect result.exit_code == 0 or read_file_bytes("m") == before
       now = knit_image()
-      expect now.filter(each => each.name != name).map(each => each.fabric())
-        == was.filter(each => each.name != name).map(each => each.fabric())
-      expect_listed(now)
-      for piece in now.filter(each => each.is_piece()) { expect_piece_shown(piece) }
+      check(Attempt { action, name, max_float, width, bands, result, image_size, was, now })
     }
   })
 }
@@ -123,98 +122,78 @@ fn fabrics_with(pattern: Knitted, others: [Knitted]) -> Map<Text, Knitted>? {
   fabrics
 }
 
-fn try_any_replacement(edit rng: random.Rng, name: Str, stored: [Knitted]) -> Bool {
-  write_file("c.txt", any_chart(edit rng))
-  pattern = knit_alone(name, "c.txt")
-  others = stored.filter(each => each.name != name)
-  expected = fabrics_with(pattern, others)
-  is_accepted = expected is not none
-    and 12 + (others + [pattern]).sum(each => 20 + each.size) <= 450
-    and stored.all(each => each.name != name or not each.is_piece())
-  expect run_command("add m {name} c.txt --replace").exit_code == if is_accepted { 0 } else { 1 }
-  if is_accepted {
-    expect Map.of(knit_image(), each => (each.name, each.fabric())) == expected
-    expect run_command("draw m {name}") == run_command("draw c.txt")
-  }
-
-  is_accepted
-}
-
-test "whatever is replaced, each piece is knitted and shown from its plan and the new chart" (
-  seed: u64,
-) with scenarios {
-  with_tool(() => {
-    var rng = random.new(seed)
-    store_any_pattern(seed, size: 450)
-    for step in 0..24 {
-      before = read_file_bytes("m")
-      was = knit_image()
-      names = was.map(each => each.name) + ["n{step}"]
-      name = names[rng.below(names.size)]
-      if step % 3 == 2 {
-        _ = try_any_piece(edit rng, "p{step}", was, 450 - 12 - was.sum(each => 20 + each.size))
-      } else if try_any_replacement(edit rng, name, was) {
-        now = knit_image()
-        expect_listed(now)
-        for piece in now.filter(each => each.is_piece()) { expect_piece_shown(piece) }
-      } else {
-        expect read_file_bytes("m") == before
-      }
-    }
-  })
-}
-
-// One command, and what the machine knits from the image before and after it.
-data Attempt {
-  action: Action,
-  name: Text,
-  max_float: Int,
-  result: CommandResult,
-  was: List<Knitted>,
-  now: List<Knitted>,
-}
-
-type Action = add | replace | piece | remove
-
-// The names differ by a slip of the hand, and are few enough that most are soon taken.
-fn for_any_changes(seed: u64, check: fn(Attempt)) {
-  names: List<Text> = ["hand", "Hand", "hand.", "rib", "Rib", "ribs", "rib2"]
-  actions: List<Action> = [:add, :replace, :replace, :piece, :piece, :piece, :remove]
-  with_tool(() => {
-    var rng = random.new(seed)
-    store_any_pattern(seed, size: 600)
-    for _ in 0..40 {
-      action = actions[rng.below(actions.size)]
-      name = names[rng.below(names.size)]
-      max_float = rng.below(7)
-      was = knit_image()
-      width = 1 + rng.below(16)
-      bands = List.filled_by(1 + rng.below(2), _ => any_band(edit rng, width, was))
-      write_file("p.txt", "needles {width}\n{bands.map(band_line).join("\n")}")
-      write_file("c.txt", any_chart(edit rng))
-      result = run_command(match action {
-        :add => "add m {name} c.txt --max-float {max_float}"
-        :replace => "add m {name} c.txt --replace --max-float {max_float}"
-        :piece => "piece m {name} p.txt --max-float {max_float}"
-        :remove => "remove m {name}"
-      })
-
-      check(Attempt { action, name, max_float, result, was, now: knit_image() })
-    }
-  })
-}
-
 fn float_warning(knitted: Knitted, limit: Int) -> Text? {
   long = knitted.strands().filter(length => length > limit)
   summary = "{long.size.with_noun("float")} longer than {limit.with_noun("stitch", "stitches")}"
   "{knitted.name} is stored, but has {summary} (the longest is {try long.max()})"
 }
 
+fn bytes_used(stored: [Knitted]) -> Int { 12 + stored.sum(each => 20 + each.size) }
+
+// Each of these three checks that its command was accepted just if the model would accept it.
+
+fn expect_right_piece(attempt: Attempt) {
+  Attempt { name, width, bands, result, image_size, was, now, .. } = attempt
+  expected = machine.knit_piece(width, bands, was)
+  is_accepted = expected is not none
+    and bytes_used(was) + 24 + 23 * bands.size <= image_size
+    and was.all(each => each.name != name)
+  expect result.exit_code == if is_accepted { 0 } else { 1 }
+  if is_accepted {
+    expect now.first_where(each => each.name == name)?.fabric() == expected
+  }
+}
+
+fn expect_right_removal(attempt: Attempt) {
+  Attempt { name, result, was, .. } = attempt
+  is_used = was.any(each => each.bands.any(band => band.pattern == name))
+  is_accepted = not is_used and was.any(each => each.name == name)
+  expect result.exit_code == if is_accepted { 0 } else { 1 }
+}
+
+fn expect_right_replacement(attempt: Attempt) {
+  Attempt { name, result, image_size, was, now, .. } = attempt
+  pattern = knit_alone(name, "c.txt")
+  others = was.filter(each => each.name != name)
+  expected = fabrics_with(pattern, others)
+  is_accepted = expected is not none
+    and bytes_used(others + [pattern]) <= image_size
+    and not was.any(each => each.name == name and each.is_piece())
+  expect result.exit_code == if is_accepted { 0 } else { 1 }
+  if is_accepted {
+    expect Map.of(now, each => (each.name, each.fabric())) == expected
+    expect run_command("draw m {name}") == run_command("draw c.txt")
+  }
+}
+
+test "amid any changes, each piece is knitted and shown from its plan and the latest charts" (
+  seed: u64,
+) with scenarios {
+  for_any_changes(seed, attempt => {
+    Attempt { action, name, result, was, now, .. } = attempt
+    match action {
+      :add => {}
+      :replace => expect_right_replacement(attempt)
+      :piece => expect_right_piece(attempt)
+      :remove => expect_right_removal(attempt)
+    }
+
+    if result.exit_code != 0 { return }
+    if action is not :replace {
+      expect now.filter(each => each.name != name).map(each => each.fabric())
+        == was.filter(each => each.name != name).map(each => each.fabric())
+    }
+
+    expect_listed(now)
+    for piece in now.filter(each => each.is_piece()) { expect_piece_shown(piece) }
+  })
+}
+
 test "a command warns just of replacing nothing, and of long floats in what it stores or alters" (
   seed: u64,
 ) with scenarios {
   for_any_changes(seed, attempt => {
-    Attempt { action, name, max_float, result, was, now } = attempt
+    Attempt { action, name, max_float, result, was, now, .. } = attempt
     if result.exit_code != 0 {
       expect not result.stderr.contains("warning")
       return
