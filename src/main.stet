@@ -4,9 +4,10 @@ import io
 import system
 import ./blocks
 import ./catalogs { Catalog }
+import ./changes { Change, Irreplaceable, Outcome }
 import ./charts { Chart }
 import ./floats
-import ./image_files { Irreplaceable }
+import ./image_files
 import ./images
 import ./layouts
 import ./memories { Memory, MemorySize, Name, Refusal }
@@ -15,14 +16,15 @@ import ./piece_blocks
 import ./pieces
 import ./plans { Plan, WrittenPlan }
 import ./reports
+import ./sound_images
 
 const usual_max_float = 5
 const usual_memory_size = 2048
 
-claim never uses files except [files.read, image_files.create, image_files.change]
+claim never uses files except [files.read, image_files.create, image_files.save_change]
 
 // No command can get at an image's patterns without their being checked.
-claim never uses images.decode except [image_files.checked_decode, images.is_image]
+claim never uses images.decode except [sound_images.checked_decode, images.is_image]
 
 // Packs colorwork charts into a knitting machine's memory image.
 // FILE is a chart, or an image if it's followed by a pattern's or a piece's NAME.
@@ -144,8 +146,8 @@ fn measurable_chart_in(file: cli.File, stored_as: Name?) -> Chart {
 
 fn print(text: Str) { io.with_stdout(write => write(text)) }
 
-fn save(image: Path, name: Name, change: image_files.Change) -> image_files.Outcome {
-  image_files.change(image, name, change) catch failure {
+fn save(image: Path, name: Name, change: Change) -> Outcome {
+  image_files.save_change(image, name, change) catch failure {
     match failure {
       Refusal(why) => fail refused(name, why)
       Irreplaceable(why) => fail not_replaced(name, why)
@@ -226,7 +228,7 @@ fn run(command: Command) -> u8 {
   }
 
   // Nothing fails once a change has been saved.
-  claim if image_files.create returned _ or image_files.change returned _ {
+  claim if image_files.create returned _ or image_files.save_change returned _ {
     succeeds and result == 0
   }
 
