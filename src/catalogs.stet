@@ -1,12 +1,32 @@
 // All that an image stores, unpacked and looked up by name.
 import ./blocks
-import ./memories { Memory, Name }
+import ./memories { Entry, Memory, Name }
 import ./passes { Pattern }
 import ./piece_blocks
 import ./plans { Plan }
 
 // The pieces stay as plans, since a small image can hold hundreds of millions of their stitches.
 pub data Catalog { patterns: Map<Name, Pattern>, pieces: Map<Name, Plan> }
+
+// The name stands for just what its own block holds.
+spec fn is_unpacked(entry: Entry, catalog: Catalog) -> Bool {
+  if piece_blocks.is_piece(entry.block) {
+    piece_blocks.decode(entry.block) returns plan
+      and catalog.pieces.get(entry.name) == plan
+      and not catalog.patterns.has(entry.name)
+  } else {
+    blocks.decode(entry.block) returns stored
+      and catalog.patterns.get(entry.name) is some(pattern)
+      and identical(pattern, stored)
+      and not catalog.pieces.has(entry.name)
+  }
+}
+
+pub spec fn is_catalog_of(catalog: Catalog, memory: Memory) -> Bool {
+  (every entry in memory.entries { is_unpacked(entry, catalog) }) and every name: Name {
+    memory.has(name) == (catalog.patterns.has(name) or catalog.pieces.has(name))
+  }
+}
 
 pub fn decode(memory: Memory) -> Catalog {
   claim succeeds == every entry in memory.entries {
@@ -17,25 +37,7 @@ pub fn decode(memory: Memory) -> Catalog {
     }
   }
 
-  // Each name stands for just what its own block holds.
-  claim if succeeds {
-    every entry in memory.entries {
-      if piece_blocks.is_piece(entry.block) {
-        result.pieces.get(entry.name) == piece_blocks.decode(entry.block)
-          and not result.patterns.has(entry.name)
-      } else {
-        result.patterns.get(entry.name) is some(pattern)
-          and identical(pattern, blocks.decode(entry.block))
-          and not result.pieces.has(entry.name)
-      }
-    }
-  }
-
-  claim if succeeds {
-    every name: Name {
-      memory.has(name) == (result.patterns.has(name) or result.pieces.has(name))
-    }
-  }
+  claim if succeeds { is_catalog_of(result, memory) }
 
   var patterns = Map<Name, Pattern>(), pieces = Map<Name, Plan>()
   for at, entry in memory.entries {

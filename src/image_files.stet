@@ -2,7 +2,7 @@
 import io
 import ./changes { Change, Outcome }
 import ./memories { Memory, MemorySize, Name }
-import ./sound_images { checked_decode, checked_encode }
+import ./sound_images { SoundImage, checked_decode, checked_encode }
 
 // A save failed, but perhaps not until the new image had taken its place.
 pub data MaybeSaved { cause: io.Error }
@@ -16,15 +16,18 @@ pub fn create(path: Path, size: MemorySize) {
   // The save looks too, but an error there couldn't be told from one that came after the change.
   if io.exists(path) { fail io.error(path, :exists) }
 
-  io.save_new(path, checked_encode(Memory(size))) catch cause {
+  (bytes, _) = checked_encode(Memory(size))
+  io.save_new(path, bytes) catch cause {
     if may_have_saved(cause) { fail MaybeSaved { cause } }
     fail cause
   }
 }
 
-pub fn load(path: Path) -> Memory {
+pub fn load(path: Path) -> SoundImage {
   claim if succeeds {
-    any io.read(from, _) returned image { from == path and checked_decode(image) == result }
+    any io.read(from, _) returned bytes {
+      from == path and identical(checked_decode(bytes), result)
+    }
   }
 
   checked_decode(io.read(path, max_bytes: memories.max_size))
@@ -37,14 +40,15 @@ pub fn save_change(path: Path, name: Name, wanted: Change) -> Outcome {
   var latest: Outcome? = none
   io.update(path, max_bytes: memories.max_size, contents => {
     claim if succeeds {
-      contents is some(image)
-        and changes.outcome_of(image, name, wanted) returns saved
-        and result == saved.image
+      contents is some(bytes)
+        and changes.outcome_of(bytes, name, wanted) returns saved
+        and result == saved.bytes
     }
 
     outcome = changes.outcome_of(contents else fail io.error(path, :missing), name, wanted)
+    to_save = copy outcome.bytes
     latest = outcome
-    outcome.image
+    to_save
   }) catch io.Error(cause) {
     if latest is not none and may_have_saved(cause) { fail MaybeSaved { cause } }
     fail cause

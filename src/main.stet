@@ -10,13 +10,13 @@ import ./floats
 import ./image_files
 import ./images
 import ./layouts
-import ./memories { Memory, MemorySize, Name, Refusal }
+import ./memories { MemorySize, Name, Refusal }
 import ./passes { Pattern }
 import ./piece_blocks
 import ./pieces
 import ./plans { Plan, WrittenPlan }
 import ./reports
-import ./sound_images
+import ./sound_images { SoundImage }
 
 const usual_max_float = 5
 const usual_memory_size = 2048
@@ -106,18 +106,24 @@ fn knit_piece(stored: Plan, catalog: Catalog) -> Pattern {
   pieces.knit(stored, catalog) catch _ { panic("an image's pieces are checked as it's loaded") }
 }
 
-fn knit_stored(memory: Memory, name: Name) -> Pattern {
-  claim if succeeds and catalogs.decode(memory) returns catalog {
-    if catalog.pieces.get(name) is some(plan) {
-      pieces.is_fabric_of(result.chart, plan, catalog) and result.has_regular_rows()
+fn knit_stored(image: SoundImage, name: Name) -> Pattern {
+  claim if succeeds {
+    if image.catalog.pieces.get(name) is some(plan) {
+      pieces.is_fabric_of(result.chart, plan, image.catalog) and result.has_regular_rows()
     } else {
-      not result.chart.is_flat
+      image.catalog.patterns.get(name) is some(pattern) and identical(result, pattern)
     }
   }
 
-  block = memory.block_of(name) catch refusal { fail refused(name, refusal) }
-  if not piece_blocks.is_piece(block) { return blocks.decode(block) }
-  knit_piece(piece_blocks.decode(block), catalogs.decode(memory))
+  // A pattern is never taken for flat fabric, which would hide the floats across its join.
+  claim if succeeds and not image.catalog.pieces.has(name) {
+    every entry in image.memory.entries {
+      if entry.name == name and blocks.decode(entry.block) returns _ { not result.chart.is_flat }
+    }
+  }
+
+  if image.catalog.pieces.get(name) is some(plan) { return knit_piece(plan, image.catalog) }
+  image.catalog.patterns.get(name) else fail refused(name, :not_stored)
 }
 
 fn read_stored(image: cli.File, name: Name) -> Pattern {
@@ -166,7 +172,9 @@ fn add_pattern(image: Path, name: Name, chart: Chart, options: AddOptions) {
   saved = save(image, name, if options.replace { :replace(block) } else { :add(block) })
   if options.replace and saved.is_new_name { warn("{name} is new, so nothing was replaced") }
   warn_of_floats(name, chart, options.max_float)
-  if not saved.is_new_name { warn_of_piece_floats(name, saved.memory, options.max_float) }
+  if not saved.is_new_name {
+    warn_of_piece_floats(name, saved.image.catalog, options.max_float)
+  }
 }
 
 fn add_piece(image: Path, name: Name, file: cli.File, max_float: Size) {
@@ -177,7 +185,7 @@ fn add_piece(image: Path, name: Name, file: cli.File, max_float: Size) {
   }
 
   // The file isn't read again, since another run may have changed it by now.
-  warn_of_piece_floats(name, saved.memory, max_float)
+  warn_of_piece_floats(name, saved.image.catalog, max_float)
 }
 
 fn warn(message: Str) { io.print_error("knit: warning: {message}") }
@@ -189,8 +197,7 @@ fn warn_of_floats(name: Name, chart: Chart, max_float: Size) {
 }
 
 // Measures the piece that has this name, or each piece that uses the pattern that has it.
-fn warn_of_piece_floats(name: Name, memory: Memory, max_float: Size) {
-  catalog = catalogs.decode(memory)
+fn warn_of_piece_floats(name: Name, catalog: Catalog, max_float: Size) {
   affected: List<Name> = if catalog.pieces.has(name) { [name] } else { catalog.users_of(name) }
   for piece in affected {
     warn_of_floats(piece, knit_piece(catalog.pieces[piece], catalog).chart, max_float)

@@ -7,6 +7,7 @@ import ./memories { Entry, Memory }
 import ./passes { Pattern }
 import ./pieces
 import ./plans { Plan }
+import ./sound_images { SoundImage }
 
 fn yarn_label(chart: Chart, yarn: Yarn) -> Text {
   if chart.key.get(yarn) is some(name) { "{yarn} ({name})" } else { "{yarn}" }
@@ -104,8 +105,8 @@ fn entry_line(entry: Entry, catalog: Catalog) -> List<Text> {
   }
 }
 
-pub fn directory_table(memory: Memory) -> Text {
-  catalog = catalogs.decode(memory)
+pub fn directory_table(image: SoundImage) -> Text {
+  SoundImage { memory, catalog } = image
   var counts = catalog.patterns.size.with_noun("pattern")
   if not catalog.pieces.is_empty() { counts.add(", {catalog.pieces.size.with_noun("piece")}") }
   space = "{memory.free().with_commas()} of {memory.size.with_commas()} bytes free"

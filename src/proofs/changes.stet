@@ -26,55 +26,52 @@ spec fn is_user(catalog: Catalog, piece: Name, pattern: Name) -> Bool {
 
 // Whatever else is added, replaced, removed or gathered, a piece is knitted from just what it was
 // before, unless one of its own patterns is replaced.
-pub proof fn pieces_outlast_changes(image: [u8], name: Name, wanted: Change, piece: Name) {
+pub proof fn pieces_outlast_changes(bytes: [u8], name: Name, wanted: Change, piece: Name) {
   require piece != name
-  claim if outcome_of(image, name, wanted) returns saved
-      and checked_decode(image) returns was
-      and checked_decode(saved.image) returns now
-      and catalogs.decode(was) returns before
-      and catalogs.decode(now) returns after {
-    keeps_piece(before, after, piece) or (wanted is :replace(_) and is_user(before, piece, name))
+  claim if outcome_of(bytes, name, wanted) returns saved
+      and checked_decode(bytes) returns was
+      and checked_decode(saved.bytes) returns now {
+    keeps_piece(was.catalog, now.catalog, piece)
+      or (wanted is :replace(_) and is_user(was.catalog, piece, name))
   }
 
-  if outcome_of(image, name, wanted) returns saved
-      and checked_decode(image) returns was
-      and checked_decode(saved.image) returns now
-      and catalogs.decode(was) returns before
-      and catalogs.decode(now) returns after {
+  if outcome_of(bytes, name, wanted) returns saved
+      and checked_decode(bytes) returns was
+      and checked_decode(saved.bytes) returns now {
     // Only a replacement swaps one block for another under the same name.
-    prove wanted is :replace(_) or not (was.has(name) and now.has(name))
+    prove wanted is :replace(_) or not (was.memory.has(name) and now.memory.has(name))
     prove every other: Name {
-      if other != name { keeps_name(before, after, other) }
+      if other != name { keeps_name(was.catalog, now.catalog, other) }
     } by {
       same_block_same_meaning(was, now, other)
     }
 
-    if wanted is not :replace(_) { bands_avoid_changed_name(before, after, name, piece) }
+    if wanted is not :replace(_) {
+      bands_avoid_changed_name(was.catalog, now.catalog, name, piece)
+    }
   }
 }
 
 // After a replacement, the name has just the customer's chart. Every other pattern is as it was,
 // and every piece has the same plan and can still be knitted.
-pub proof fn replaces_just_one_pattern(image: [u8], name: Name, text: Str, other: Name) {
+pub proof fn replaces_just_one_pattern(bytes: [u8], name: Name, text: Str, other: Name) {
   claim if charts.parse(text) returns chart
       and blocks.encode(chart) returns block
-      and outcome_of(image, name, :replace(block)) returns saved
-      and checked_decode(image) returns was
-      and checked_decode(saved.image) returns now
-      and catalogs.decode(was) returns before
-      and catalogs.decode(now) returns after {
-    after.patterns.get(name) is some(pattern)
+      and outcome_of(bytes, name, :replace(block)) returns saved
+      and checked_decode(bytes) returns was
+      and checked_decode(saved.bytes) returns now {
+    now.catalog.patterns.get(name) is some(pattern)
       and identical(pattern.chart, chart)
-      and (other == name or keeps_name(before, after, other))
-      and after.pieces.get(other) == before.pieces.get(other)
-      and pieces.can_knit_all(after)
+      and (other == name or keeps_name(was.catalog, now.catalog, other))
+      and now.catalog.pieces.get(other) == was.catalog.pieces.get(other)
+      and pieces.can_knit_all(now.catalog)
   }
 
   if charts.parse(text) returns chart
       and blocks.encode(chart) returns block
-      and outcome_of(image, name, :replace(block)) returns saved
-      and checked_decode(image) returns was
-      and checked_decode(saved.image) returns now {
+      and outcome_of(bytes, name, :replace(block)) returns saved
+      and checked_decode(bytes) returns was
+      and checked_decode(saved.bytes) returns now {
     blocks.reads_back(text)
     if other != name {
       same_block_same_meaning(was, now, other)
@@ -83,11 +80,12 @@ pub proof fn replaces_just_one_pattern(image: [u8], name: Name, text: Str, other
   }
 }
 
-proof fn same_block_same_meaning(was: Memory, now: Memory, name: Name) {
-  require every entry in was.entries { entry.name != name or now.holds(entry.name, entry.block) }
-  claim if catalogs.decode(was) returns before and catalogs.decode(now) returns after {
-    keeps_name(before, after, name)
+proof fn same_block_same_meaning(was: SoundImage, now: SoundImage, name: Name) {
+  require every entry in was.memory.entries {
+    entry.name != name or now.memory.holds(entry.name, entry.block)
   }
+
+  claim keeps_name(was.catalog, now.catalog, name)
 }
 
 // A piece can be knitted both before and after, so none of its bands has the name that came or
