@@ -25,7 +25,8 @@ fn replace_pattern(edit memory: Memory, catalog: Catalog, name: Name, block: Blo
   memory.add(name, block)
 
   // One piece that can't be knitted would spoil the whole image.
-  broken = pieces.find_broken(catalog.with_pattern(name, blocks.decode(block)))
+  pattern = blocks.decode(block) catch _ { panic("a new block is checked as it's packed") }
+  broken = pieces.find_broken(catalog.with_pattern(name, pattern))
   if not broken.is_empty() { fail Irreplaceable.would_break(broken) }
 }
 

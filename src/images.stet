@@ -12,6 +12,7 @@ pub table Damage | message: Str {
   wrong_size     | "the image is damaged: it isn't the size that its header gives"
   wrong_checksum | "the image is damaged: its checksum is wrong"
   bad_directory  | "the image is damaged: its directory is invalid"
+  bad_block      | "the image is damaged: it has a pattern that can't be knitted"
   bad_piece      | "the image is damaged: it has a piece that can't be knitted"
 }
 

@@ -9,7 +9,6 @@ import ./charts { Chart }
 import ./floats
 import ./image_files
 import ./images
-import ./layouts
 import ./memories { MemorySize, Name, Refusal }
 import ./passes { Pattern }
 import ./piece_blocks
@@ -266,8 +265,6 @@ fn main() -> u8 {
       Failure(:unusable_file(message)) => report(2, message)
       pieces.Flaw(flaw) => report(1, flaw.text())
       images.Damage(damage) => report(2, damage.message)
-      layouts.Malformed(_) =>
-        report(2, "the image is damaged: it has a pattern that can't be knitted")
       image_files.MaybeSaved(e) =>
         report(2, "{e.cause.unquoted()}, but the change may have been saved")
       io.Error(e) => report(2, e.unquoted())

@@ -1,7 +1,6 @@
 // A piece as the machine stores it: just its plan. Its patterns are found by name, since their
 // addresses and their places in the directory change.
 import ./charts { Width }
-import ./layouts { Malformed }
 import ./memories { Block, Name, name_size }
 import ./plans { Band, Ground, Plan, RowCount }
 
@@ -13,6 +12,8 @@ const rows_at = name_size
 const needle_at = rows_at + 2
 const ground_at = needle_at + 1
 const band_size = ground_at + 4
+
+pub data MalformedPiece {}
 
 pub fn is_piece(block: [u8]) -> Bool { block.first() == marker }
 
@@ -87,9 +88,9 @@ pub fn decode(block: [u8]) -> Plan {
     if stores(block, plan) { succeeds and result == plan }
   }
 
-  count = Int(block.be16(2) else fail Malformed {})
-  if not is_piece(block) or block.size != header_size + count * band_size { fail Malformed {} }
-  width = Width.of(block[1]) else fail Malformed {}
+  count = Int(block.be16(2) else fail MalformedPiece {})
+  if not is_piece(block) or block.size != header_size + count * band_size { fail MalformedPiece {} }
+  width = Width.of(block[1]) else fail MalformedPiece {}
 
   var bands = List<Band>()
   for position in 0..count {
@@ -100,10 +101,10 @@ pub fn decode(block: [u8]) -> Plan {
     }
 
     start = header_size + position * band_size
-    bands.push(decode_band(block[start..start + band_size]) else fail Malformed {})
+    bands.push(decode_band(block[start..start + band_size]) else fail MalformedPiece {})
   }
 
-  Plan.of(width, bands) else fail Malformed {}
+  Plan.of(width, bands) else fail MalformedPiece {}
 }
 
 pub proof fn reads_back(plan: Plan) { claim decode(encode(plan)) == plan }

@@ -21,9 +21,9 @@ test "a block reads back as the same plan, up to the limits" {
 }
 
 test "a block of the wrong size, or with no bands, is malformed" {
-  expect decode(cuff()[..each(0..cuff().size)]) fails Malformed {}
-  expect decode(cuff() + [0]) fails Malformed {}
-  expect decode([0, 11, 0, 0]) fails Malformed {}
+  expect decode(cuff()[..each(0..cuff().size)]) fails MalformedPiece {}
+  expect decode(cuff() + [0]) fails MalformedPiece {}
+  expect decode([0, 11, 0, 0]) fails MalformedPiece {}
 }
 
 fn cuff_with(at: Int, byte: u8) -> Plan {
@@ -33,15 +33,15 @@ fn cuff_with(at: Int, byte: u8) -> Plan {
 }
 
 test "a block that no plan could give is malformed" {
-  expect cuff_with(0, 1) fails Malformed {}      // It isn't marked as a piece.
-  expect cuff_with(1, 0) fails Malformed {}      // It has no needles.
-  expect cuff_with(1, 201) fails Malformed {}    // It has too many.
-  expect cuff_with(4, 0) fails Malformed {}      // A name is empty.
-  expect cuff_with(21, 0) fails Malformed {}     // A band has no rows.
-  expect cuff_with(20, 7) fails Malformed {}     // The bands have 2,095 rows between them.
-  expect cuff_with(22, 12) fails Malformed {}    // A pattern starts past the edge.
-  expect cuff_with(26, ' ') fails Malformed {}   // A ground isn't a symbol.
-  expect cuff_with(25, 0xd8) fails Malformed {}  // A ground isn't a character.
+  expect cuff_with(0, 1) fails MalformedPiece {}      // It isn't marked as a piece.
+  expect cuff_with(1, 0) fails MalformedPiece {}      // It has no needles.
+  expect cuff_with(1, 201) fails MalformedPiece {}    // It has too many.
+  expect cuff_with(4, 0) fails MalformedPiece {}      // A name is empty.
+  expect cuff_with(21, 0) fails MalformedPiece {}     // A band has no rows.
+  expect cuff_with(20, 7) fails MalformedPiece {}     // The bands have 2,095 rows between them.
+  expect cuff_with(22, 12) fails MalformedPiece {}    // A pattern starts past the edge.
+  expect cuff_with(26, ' ') fails MalformedPiece {}   // A ground isn't a symbol.
+  expect cuff_with(25, 0xd8) fails MalformedPiece {}  // A ground isn't a character.
 }
 
 test "the bytes after a name's first zero are ignored, as in the directory" {

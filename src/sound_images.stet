@@ -23,7 +23,7 @@ pub fn checked_decode(bytes: [u8]) -> SoundImage {
   claim if succeeds { identical(result.catalog, catalogs.decode(result.memory)) }
 
   memory = images.decode(bytes)
-  catalog = catalogs.decode(memory)
+  catalog = catalogs.decode(memory) catch _ { fail images.Damage.bad_block }
   for _, plan in catalog.pieces {
     _ = pieces.check(plan, catalog) catch _ { fail images.Damage.bad_piece }
   }
