@@ -129,24 +129,37 @@ fn read_stored(image: cli.File, name: Name) -> Pattern {
   knit_stored(image_files.load(image.path()), name)
 }
 
-fn chart_in(file: cli.File, stored_as: Name?) -> Chart {
-  if stored_as is some(name) { read_stored(file, name).chart } else { read_chart(file) }
+// What FILE [NAME] stands for. A chart isn't split into passes until they're asked for, since
+// that takes much time and memory if it's large, and neither `draw` nor `floats` needs them.
+type Design = charted(Chart) | stored(Name, Pattern)
+
+fn read_design(file: cli.File, stored_as: Name?) -> Design {
+  name = stored_as else return :charted(read_chart(file))
+  :stored(name, read_stored(file, name))
 }
 
-fn pattern_in(file: cli.File, stored_as: Name?) -> Pattern {
-  if stored_as is some(name) { read_stored(file, name) } else { passes.plan(read_chart(file)) }
+fn Design.into_chart(take self) -> Chart {
+  match take self {
+    :charted(chart) => chart
+    :stored(_, pattern) => pattern.chart
+  }
+}
+
+fn Design.into_pattern(take self) -> Pattern {
+  match take self {
+    :charted(chart) => passes.plan(chart)
+    :stored(_, pattern) => pattern
+  }
 }
 
 // Floats are measured in the chart's colors, which only show the strands of regular rows.
-fn measurable_chart_in(file: cli.File, stored_as: Name?) -> Chart {
-  name = stored_as else return read_chart(file)
-  pattern = read_stored(file, name)
-  if pattern.first_irregular_row() is some(row) {
+fn Design.into_measurable_chart(take self) -> Chart {
+  if self is :stored(name, pattern) and pattern.first_irregular_row() is some(row) {
     reason = "row {row + 1} has an empty pass, or two passes of one yarn"
     fail Failure.unusable_file("{name}: the floats can't be measured, since {reason}")
   }
 
-  pattern.chart
+  @into_chart()
 }
 
 fn print(text: Str) { io.with_stdout(write => write(text)) }
@@ -171,9 +184,8 @@ fn add_pattern(image: Path, name: Name, chart: Chart, options: AddOptions) {
   saved = save(image, name, if options.replace { :replace(block) } else { :add(block) })
   if options.replace and saved.is_new_name { warn("{name} is new, so nothing was replaced") }
   warn_of_floats(name, chart, options.max_float)
-  if not saved.is_new_name {
-    warn_of_piece_floats(name, saved.image.catalog, options.max_float)
-  }
+  catalog = saved.image.catalog
+  for piece in catalog.users_of(name) { warn_of_piece_floats(piece, catalog, options.max_float) }
 }
 
 fn add_piece(image: Path, name: Name, file: cli.File, max_float: Size) {
@@ -195,12 +207,8 @@ fn warn_of_floats(name: Name, chart: Chart, max_float: Size) {
   }
 }
 
-// Measures the piece that has this name, or each piece that uses the pattern that has it.
-fn warn_of_piece_floats(name: Name, catalog: Catalog, max_float: Size) {
-  affected: List<Name> = if catalog.pieces.has(name) { [name] } else { catalog.users_of(name) }
-  for piece in affected {
-    warn_of_floats(piece, knit_piece(catalog.pieces[piece], catalog).chart, max_float)
-  }
+fn warn_of_piece_floats(piece: Name, catalog: Catalog, max_float: Size) {
+  warn_of_floats(piece, knit_piece(catalog.pieces[piece], catalog).chart, max_float)
 }
 
 fn check_floats(chart: Chart, limit: Size) -> u8 {
@@ -244,10 +252,10 @@ fn run(command: Command) -> u8 {
     :piece(image, name, plan, options) => add_piece(image.path(), name, plan, options.max_float)
     :remove(image, name) => _ = save(image.path(), name, :remove)
     :list(image) => print(reports.directory_table(image_files.load(image.path())))
-    :draw(file, name, options) => print(chart_in(file, name).draw(options.across))
-    :passes(file, name) => print(reports.pass_table(pattern_in(file, name)))
+    :draw(file, name, options) => print(read_design(file, name).into_chart().draw(options.across))
+    :passes(file, name) => print(reports.pass_table(read_design(file, name).into_pattern()))
     :floats(file, name, options) =>
-      return check_floats(measurable_chart_in(file, name), options.max_float)
+      return check_floats(read_design(file, name).into_measurable_chart(), options.max_float)
   }
 
   0
