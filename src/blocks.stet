@@ -7,15 +7,6 @@ import ./passes { Pass, Pattern }
 
 pub type TooComplex = too_many_yarns(Int) | too_many_passes(Int)
 
-pub TooComplex is Shown {
-  fn text(self) -> Text {
-    match self {
-      :too_many_yarns(count) => "it has {count} yarns, and a pattern can have {max_yarns}"
-      :too_many_passes(count) => "its {count} passes are more than any image can hold"
-    }
-  }
-}
-
 // The leftmost needle is the highest bit of the first byte.
 fn is_selected(bits: [u8], needle: Size) -> Bool {
   claim result == ((bits[needle / 8] & [u8(128), 64, 32, 16, 8, 4, 2, 1][needle % 8]) != 0)

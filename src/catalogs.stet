@@ -66,6 +66,12 @@ pub fn decode(memory: Memory) -> Catalog {
   Catalog { patterns, pieces }
 }
 
+pub type Kind = pattern | piece
+
+pub fn Catalog.kind_of(self, name: Name) -> Kind? {
+  if @pieces.has(name) { :piece } else if @patterns.has(name) { :pattern } else { none }
+}
+
 // Returns the pieces that use the pattern, in the directory's order.
 pub fn Catalog.users_of(self, pattern: Name) -> List<Name> {
   claim every name: Name {

@@ -9,25 +9,53 @@ import ./memories { Block, Memory, Name }
 import ./piece_blocks
 import ./pieces { BrokenPiece }
 import ./plans { Plan }
+import ./refusals { PlanSource, Refusal }
 import ./sound_images { SoundImage, checked_decode, checked_encode }
 
-pub type Change = add(Block) | replace(Block) | add_piece(Plan) | remove
+pub type Change = add(Block) | replace(Block) | add_piece(Plan, PlanSource) | remove
 
 // The bytes to save, the image that they hold, and whether the change's name was free before.
 pub data Outcome { bytes: List<u8>, image: SoundImage, is_new_name: Bool }
 
-pub type Irreplaceable = is_piece | would_break(List<BrokenPiece>)
+fn placed(take memory: Memory, name: Name, block: Block) -> Memory {
+  proved require not memory.has(name)
+
+  memory.add(name, block) catch lack { fail Refusal.no_room(name, lack.needed, lack.free) }
+  memory
+}
+
+fn add_block(image: SoundImage, name: Name, block: Block) -> Memory {
+  if image.catalog.kind_of(name) is some(kind) { fail Refusal.name_taken(name, kind) }
+  placed(image.memory, name, block)
+}
+
+fn add_piece(image: SoundImage, name: Name, plan: Plan, source: PlanSource) -> Memory {
+  _ = pieces.check(plan, image.catalog) catch flaw { fail Refusal.flawed_plan(flaw, source) }
+  add_block(image, name, piece_blocks.encode(plan))
+}
 
 // The block takes the place of the pattern with this name, if there is one.
-fn replace_pattern(edit memory: Memory, catalog: Catalog, name: Name, block: Block) {
-  if catalog.pieces.has(name) { fail Irreplaceable.is_piece }
-  if memory.has(name) { memory.remove(name) }
-  memory.add(name, block)
+fn replace_pattern(image: SoundImage, name: Name, block: Block) -> Memory {
+  if image.catalog.pieces.has(name) { fail Refusal.replaces_piece(name) }
+  var memory = image.memory
+  memory.remove(name)
+  memory = placed(memory, name, block)
 
   // One piece that can't be knitted would spoil the whole image.
   pattern = blocks.decode(block) catch _ { panic("a new block is checked as it's packed") }
-  broken = pieces.find_broken(catalog.with_pattern(name, pattern))
-  if not broken.is_empty() { fail Irreplaceable.would_break(broken) }
+  broken = pieces.find_broken(image.catalog.with_pattern(name, pattern))
+  if not broken.is_empty() { fail Refusal.would_break(name, broken) }
+  memory
+}
+
+fn remove(image: SoundImage, name: Name) -> Memory {
+  if not image.memory.has(name) { fail Refusal.not_stored(name) }
+  users = image.catalog.users_of(name)
+  if not users.is_empty() { fail Refusal.in_use(name, users) }
+
+  var memory = image.memory
+  memory.remove(name)
+  memory
 }
 
 // The bytes that would be free if nothing had this name.
@@ -43,32 +71,32 @@ fn apply(image: SoundImage, name: Name, wanted: Change) -> Memory {
       and every entry in result.entries { entry.name == name or was.holds(entry.name, entry.block) }
   }
 
-  // A piece is refused for room only if it needs more than all the free bytes, holes included.
-  claim if wanted is :add_piece(plan) and fails memories.Refusal(:no_room(needed, free)) {
-    needed == 24 + 23 * plan.bands.size and free == was.free() and needed > free
+  // A name is only called taken or unknown if it is.
+  claim if fails Refusal(:name_taken(_, kind)) {
+    was.has(name) and (kind is :piece) == image.catalog.pieces.has(name)
   }
 
-  // So is a replacement, and the old pattern's bytes count as free.
-  claim if wanted is :replace(block) and fails memories.Refusal(:no_room(needed, free)) {
-    needed == 20 + block.size and free == free_without(was, name) and needed > free
+  claim if fails Refusal(:not_stored(_)) { not was.has(name) }
+
+  // A change is refused for room only if it needs more than all the free bytes, holes included. For
+  // a replacement, the old pattern's bytes count as free.
+  claim if fails Refusal(:no_room(_, needed, free)) {
+    needed > free and match wanted {
+      :add(block) => needed == 20 + block.size and free == was.free()
+      :replace(block) => needed == 20 + block.size and free == free_without(was, name)
+      :add_piece(plan, _) => needed == 24 + 23 * plan.bands.size and free == was.free()
+      :remove => false
+    }
   }
 
-  var memory = image.memory
+  claim if wanted is :add(_) and fails { fails Refusal(:name_taken(_, _) | :no_room(_, _, _)) }
+
   match wanted {
-    :add(block) => memory.add(name, block)
-    :replace(block) => replace_pattern(edit memory, image.catalog, name, block)
-    :add_piece(plan) => {
-      _ = pieces.check(plan, image.catalog)
-      memory.add(name, piece_blocks.encode(plan))
-    }
-    :remove => {
-      users = image.catalog.users_of(name)
-      if not users.is_empty() { fail memories.Refusal.in_use(users) }
-      memory.remove(name)
-    }
+    :add(block) => add_block(image, name, block)
+    :replace(block) => replace_pattern(image, name, block)
+    :add_piece(plan, source) => add_piece(image, name, plan, source)
+    :remove => remove(image, name)
   }
-
-  memory
 }
 
 // Works out what the change would make of the image that has these bytes.
@@ -94,7 +122,7 @@ pub fn outcome_of(bytes: [u8], name: Name, wanted: Change) -> Outcome {
         or 20 + block.size > free_without(was.memory, name)
         or not (blocks.decode(block) returns pattern
           and pieces.can_knit_all(was.catalog.with_pattern(name, pattern)))
-      :add_piece(plan) => was.memory.has(name)
+      :add_piece(plan, _) => was.memory.has(name)
         or 24 + 23 * plan.bands.size > was.memory.free()
         or not pieces.can_knit(plan, was.catalog)
       :remove => not was.memory.has(name) or not was.catalog.users_of(name).is_empty()
@@ -108,7 +136,7 @@ pub fn outcome_of(bytes: [u8], name: Name, wanted: Change) -> Outcome {
       and match wanted {
         :add(block) => now.holds(name, block) and not was.has(name)
         :replace(block) => now.holds(name, block)
-        :add_piece(plan) => now.holds(name, piece_blocks.encode(plan)) and not was.has(name)
+        :add_piece(plan, _) => now.holds(name, piece_blocks.encode(plan)) and not was.has(name)
         :remove => not now.has(name)
       }
       and (every entry in was.entries { entry.name == name or now.holds(entry.name, entry.block) })

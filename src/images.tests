@@ -28,7 +28,7 @@ test "the directory grows from one end, and the blocks from the other" {
 test "an image reads back as the same memory, holes and all" (blocks: List<(Block, Bool)>) {
   var memory = Memory(400)
   for number, (block, leaves_hole) in blocks {
-    memory.add(number.zero_pad(number % 17), block) catch :no_room(_, _) { continue }
+    memory.add(number.zero_pad(number % 17), block) catch memories.NoRoom(_) { continue }
     if leaves_hole { memory.remove(memory.entries[0].name) }
     expect decode(encode(memory)) == memory
   }

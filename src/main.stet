@@ -4,16 +4,17 @@ import io
 import system
 import ./blocks
 import ./catalogs { Catalog }
-import ./changes { Change, Irreplaceable, Outcome }
+import ./changes { Change }
 import ./charts { Chart }
 import ./floats
 import ./image_files
 import ./images
-import ./memories { MemorySize, Name, Refusal }
+import ./memories { MemorySize, Name }
 import ./passes { Pattern }
 import ./piece_blocks
 import ./pieces
 import ./plans { Plan, WrittenPlan }
+import ./refusals { PlanSource, Refusal }
 import ./reports
 import ./sound_images { SoundImage }
 
@@ -58,34 +59,13 @@ type Repeats = Int where 1 <= it <= charts.needle_count
 
 Command is cli.Cli
 
-// The ways that a run can fail. Each holds the message for the user.
-type Failure = refused(Text) | unusable_file(Text)
-
-fn refused(name: Name, refusal: Refusal) -> Failure {
-  :refused(match refusal {
-    :name_taken(block) if piece_blocks.is_piece(block) => "there's already a piece named {name}"
-    :name_taken(_) => "there's already a pattern named {name}"
-    :not_stored => "there's no pattern or piece named {name}"
-    :in_use(users) => "{name} can't be removed, since it's used by {users.join(", ")}"
-    :no_room(needed, free) =>
-      "{name} won't fit: it needs {needed.with_noun("byte")}, with {free.with_commas()} free in all"
-  })
-}
-
-fn not_replaced(name: Name, reason: Irreplaceable) -> Failure {
-  :refused(match reason {
-    :is_piece => "{name} can't be replaced, since it's a piece"
-    :would_break(broken) => {
-      harm = broken.map(piece => "{piece.name} ({piece.flaw})")
-      "{name} can't be replaced, since that would break {harm.join(", ")}"
-    }
-  })
-}
+// The file was read, but the command can't use what it holds.
+data UnusableFile { message: Text }
 
 fn read_text(file: cli.File, kind: Str) -> Text {
   contents = io.read(file.path())
   if images.is_image(contents) {
-    fail Failure.unusable_file("{file.text()}: it's an image, and not a {kind} (see --help)")
+    fail UnusableFile { message: "{file.text()}: it's an image, and not a {kind} (see --help)" }
   }
 
   contents.into_text() else fail io.error(file.path(), :not_utf8)
@@ -93,12 +73,12 @@ fn read_text(file: cli.File, kind: Str) -> Text {
 
 fn read_chart(file: cli.File) -> Chart {
   text = read_text(file, "chart")
-  charts.parse(text) catch e { fail Failure.unusable_file("{file.text()}: {e}") }
+  charts.parse(text) catch e { fail UnusableFile { message: "{file.text()}: {e}" } }
 }
 
 fn read_plan(file: cli.File) -> WrittenPlan {
   text = read_text(file, "plan")
-  plans.parse(text) catch e { fail Failure.unusable_file("{file.text()}: {e}") }
+  plans.parse(text) catch e { fail UnusableFile { message: "{file.text()}: {e}" } }
 }
 
 fn knit_piece(stored: Plan, catalog: Catalog) -> Pattern {
@@ -122,7 +102,7 @@ fn knit_stored(image: SoundImage, name: Name) -> Pattern {
   }
 
   if image.catalog.pieces.get(name) is some(plan) { return knit_piece(plan, image.catalog) }
-  image.catalog.patterns.get(name) else fail refused(name, :not_stored)
+  image.catalog.patterns.get(name) else fail Refusal.not_stored(name)
 }
 
 fn read_stored(image: cli.File, name: Name) -> Pattern {
@@ -156,7 +136,7 @@ fn Design.into_pattern(take self) -> Pattern {
 fn Design.into_measurable_chart(take self) -> Chart {
   if self is :stored(name, pattern) and pattern.first_irregular_row() is some(row) {
     reason = "row {row + 1} has an empty pass, or two passes of one yarn"
-    fail Failure.unusable_file("{name}: the floats can't be measured, since {reason}")
+    fail UnusableFile { message: "{name}: the floats can't be measured, since {reason}" }
   }
 
   @into_chart()
@@ -164,24 +144,15 @@ fn Design.into_measurable_chart(take self) -> Chart {
 
 fn print(text: Str) { io.with_stdout(write => write(text)) }
 
-fn save(image: Path, name: Name, change: Change) -> Outcome {
-  image_files.save_change(image, name, change) catch failure {
-    match failure {
-      Refusal(why) => fail refused(name, why)
-      Irreplaceable(why) => fail not_replaced(name, why)
-      else => fail failure
-    }
-  }
-}
-
 fn add_pattern(image: Path, name: Name, chart: Chart, options: AddOptions) {
-  block = blocks.encode(chart) catch e { fail Failure.refused("{name} won't fit: {e}") }
+  block = blocks.encode(chart) catch excess { fail Refusal.too_complex(name, excess) }
   reads_back = (blocks.decode(block).chart == chart) catch _ { false }
   if not reads_back {
     panic("the packed pattern doesn't match its chart, so it wasn't stored")
   }
 
-  saved = save(image, name, if options.replace { :replace(block) } else { :add(block) })
+  change: Change = if options.replace { :replace(block) } else { :add(block) }
+  saved = image_files.save_change(image, name, change)
   if options.replace and saved.is_new_name { warn("{name} is new, so nothing was replaced") }
   warn_of_floats(name, chart, options.max_float)
   catalog = saved.image.catalog
@@ -190,10 +161,8 @@ fn add_pattern(image: Path, name: Name, chart: Chart, options: AddOptions) {
 
 fn add_piece(image: Path, name: Name, file: cli.File, max_float: Size) {
   written = read_plan(file)
-  saved = save(image, name, :add_piece(written.plan)) catch pieces.Flaw(flaw) {
-    :bad_band(position, _, _) = flaw else fail flaw
-    fail Failure.refused("{file.text()}: line {written.line_numbers[position]}: {flaw}")
-  }
+  source = PlanSource { file: file.text(), line_numbers: written.line_numbers }
+  saved = image_files.save_change(image, name, :add_piece(written.plan, source))
 
   // The file isn't read again, since another run may have changed it by now.
   warn_of_piece_floats(name, saved.image.catalog, max_float)
@@ -250,7 +219,7 @@ fn run(command: Command) -> u8 {
     :new(image, options) => image_files.create(image.path(), options.size)
     :add(image, name, chart, options) => add_pattern(image.path(), name, read_chart(chart), options)
     :piece(image, name, plan, options) => add_piece(image.path(), name, plan, options.max_float)
-    :remove(image, name) => _ = save(image.path(), name, :remove)
+    :remove(image, name) => _ = image_files.save_change(image.path(), name, :remove)
     :list(image) => print(reports.directory_table(image_files.load(image.path())))
     :draw(file, name, options) => print(read_design(file, name).into_chart().draw(options.across))
     :passes(file, name) => print(reports.pass_table(read_design(file, name).into_pattern()))
@@ -269,9 +238,8 @@ fn main() -> u8 {
   command = cli.read<Command>("knit") catch e { return cli.report(e) }
   run(command) catch failure {
     match failure {
-      Failure(:refused(message)) => report(1, message)
-      Failure(:unusable_file(message)) => report(2, message)
-      pieces.Flaw(flaw) => report(1, flaw.text())
+      Refusal(refusal) => report(1, refusal.text())
+      UnusableFile(e) => report(2, e.message)
       images.Damage(damage) => report(2, damage.message)
       image_files.MaybeSaved(e) =>
         report(2, "{e.cause.unquoted()}, but the change may have been saved")

@@ -38,11 +38,7 @@ pub type Memory { pub readonly size: MemorySize, pub readonly entries: List<Entr
     }
   }
 
-pub type Refusal =
-  | name_taken(by: Block)
-  | not_stored
-  | in_use(by: List<Name>)
-  | no_room(needed: Int, free: Int)
+pub data NoRoom { needed: Int, free: Int }
 
 pub fn Memory.new(size: MemorySize) -> Memory { Memory { size, entries: [] } }
 
@@ -73,13 +69,6 @@ pub spec fn Memory.holds(self, name: Name, block: [u8]) -> Bool {
 }
 
 pub fn Memory.has(self, name: Name) -> Bool { @entries.any(entry => entry.name == name) }
-
-pub fn Memory.block_of(self, name: Name) -> Block {
-  claim if @has(name) { succeeds and @holds(name, result) } else { fails }
-
-  entry = @entries.first_where(each => each.name == name) else fail Refusal.not_stored
-  entry.block
-}
 
 // The address at which a block would end if its entry went at this position in the directory.
 fn Memory.ceiling(self, position: Size) -> Int {
@@ -126,14 +115,10 @@ fn Memory.gather(edit self) {
 }
 
 pub fn Memory.add(edit self, name: Name, block: Block) {
-  claim fails == ((old self).has(name) or entry_size + block.size > (old self).free())
-  claim if fails Refusal(why) {
-    match why {
-      :name_taken(owner) => (old self).holds(name, owner)
-      :no_room(needed, free) =>
-        needed == entry_size + block.size and free == (old self).free() and needed > free
-      :not_stored | :in_use(_) => false
-    }
+  proved require not @has(name)
+  claim fails == (entry_size + block.size > (old self).free())
+  claim if fails NoRoom { needed, free } {
+    needed == entry_size + block.size and free == (old self).free()
   }
 
   claim if fails { identical(self, old self) }
@@ -144,9 +129,8 @@ pub fn Memory.add(edit self, name: Name, block: Block) {
   claim every entry in old @entries { @holds(entry.name, entry.block) }
   claim @size == old @size
 
-  if @has(name) { fail Refusal.name_taken(@block_of(name)) }
   needed = entry_size + block.size
-  if needed > @free() { fail Refusal.no_room(needed, @free()) }
+  if needed > @free() { fail NoRoom { needed, free: @free() } }
 
   gap = @find_gap(block.size)
   if gap is none { @gather() }
@@ -155,11 +139,8 @@ pub fn Memory.add(edit self, name: Name, block: Block) {
 }
 
 pub fn Memory.remove(edit self, name: Name) {
-  claim fails == not (old self).has(name)
-  claim if fails { identical(self, old self) }
   claim @entries == (old @entries).filter(entry => entry.name != name)
   claim @size == old @size
 
-  if not @has(name) { fail Refusal.not_stored }
   @entries.retain(entry => entry.name != name)
 }

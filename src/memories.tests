@@ -25,7 +25,7 @@ test "a hole is used again without moving anything" {
 test "free space is gathered, down to the last byte" {
   var memory = with_three(200)
   memory.remove("a")
-  expect memory.add("d", filler(69)) fails :no_room(89, 88)
+  expect memory.add("d", filler(69)) fails NoRoom { needed: 89, free: 88 }
   expect addresses(memory) == "b@140 c@110"
 
   memory.add("d", filler(68))
@@ -50,24 +50,22 @@ test "it acts like a map with a budget of bytes" (steps: List<Step>) {
   for step in steps {
     match step {
       :add(label, size) => {
+        if model.has(label.name) { continue }
         used = 12 + model.values().sum(block => 20 + block.size)
-        if model.has(label.name) {
-          expect memory.add(label.name, filler(size)) fails :name_taken(_)
-        } else if used + 20 + size > 200 {
-          expect memory.add(label.name, filler(size)) fails :no_room(_, _)
+        if used + 20 + size > 200 {
+          expect memory.add(label.name, filler(size)) fails NoRoom { .. }
         } else {
           memory.add(label.name, filler(size))
           model[label.name] = filler(size)
         }
       }
-      :remove(label) => if model.swap_remove(label.name) is none {
-        expect memory.remove(label.name) fails :not_stored
-      } else {
+      :remove(label) => {
+        _ = model.swap_remove(label.name)
         memory.remove(label.name)
       }
     }
 
     expect memory.entries.size == model.size
-    for name, block in model { expect memory.block_of(name) == block }
+    for entry in memory.entries { expect model.get(entry.name) == entry.block }
   }
 }

@@ -14,19 +14,6 @@ pub type Flaw =
   | two_names(yarn: Yarn, first: Text, second: Text)
   | shared_name(first: Yarn, second: Yarn, name: Text)
 
-pub Flaw is Shown {
-  fn text(self) -> Text {
-    match self {
-      :bad_band(_, name, :not_stored) => "there's no pattern named {name}"
-      :bad_band(_, name, :is_piece) => "{name} is a piece, and not a pattern"
-      :bad_band(_, name, :overhangs) => "{name} overhangs an edge of the piece"
-      :bad_band(_, name, :lacks_ground(yarn)) => "{name} has no stitch of '{yarn}'"
-      :two_names(yarn, first, second) => "'{yarn}' is named both \"{first}\" and \"{second}\""
-      :shared_name(first, second, name) => "'{first}' and '{second}' are both named \"{name}\""
-    }
-  }
-}
-
 // The needle that the pattern's needle 1 falls on. Specs count needles from 1, as a plan does.
 spec fn first_needle(band: Band, pattern_width: Int, width: Int) -> Int {
   if band.at is some(needle) { needle } else { 1 + (width - pattern_width).floor_div(2) }

@@ -17,7 +17,7 @@ test "the map shows a share of memory as free only if all of it is" (
 ) {
   var memory = Memory(size)
   for number, (block_size, _) in sizes {
-    memory.add("{number}", List.filled(block_size, u8(1))) catch :no_room(_, _) { continue }
+    memory.add("{number}", List.filled(block_size, u8(1))) catch memories.NoRoom(_) { continue }
   }
 
   for number, (_, is_removed) in sizes {

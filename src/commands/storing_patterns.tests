@@ -153,21 +153,32 @@ test "after any additions and removals, the machine knits just the charts that w
     var kept = Map<Text, (Text, Int)>()
     kept["hill"] = (hill, 51)
     for step in steps {
-      before = read_file_bytes("m")
-      (command, is_accepted) = match step {
+      match step {
         :add(label, plain_rows) => {
-          text = taller_hill(plain_rows)
-          write_file("next.txt", text)
-          fits = kept.values().sum(((_, bytes)) => bytes) + 51 + plain_rows <= 250 - 12
-          is_added = fits and not kept.has(label.name)
-          if is_added { kept[label.name] = (text, 51 + plain_rows) }
-          ("add m {label} next.txt", is_added)
+          write_file("next.txt", taller_hill(plain_rows))
+          command = "add m {label} next.txt"
+          needed = 51 + plain_rows
+          free = 250 - 12 - kept.values().sum(((_, bytes)) => bytes)
+          if kept.has(label.name) {
+            expect_unchanged(command, failed(1, "there's already a pattern named {label}"))
+          } else if needed > free {
+            reason = "it needs {needed} bytes, with {free} free in all"
+            expect_unchanged(command, failed(1, "{label} won't fit: {reason}"))
+          } else {
+            expect run_command(command).exit_code == 0
+            kept[label.name] = (taller_hill(plain_rows), needed)
+          }
         }
-        :remove(label) => ("remove m {label}", kept.swap_remove(label.name) is not none)
+        :remove(label) => {
+          command = "remove m {label}"
+          if kept.swap_remove(label.name) is none {
+            expect_unchanged(command, failed(1, "there's no pattern or piece named {label}"))
+          } else {
+            expect run_command(command) == printed("")
+          }
+        }
       }
 
-      expect run_command(command).exit_code == if is_accepted { 0 } else { 1 }
-      expect is_accepted or read_file_bytes("m") == before
       expect Map.of(knit_image(), knitted => (knitted.name, (knitted.drawing(), 20 + knitted.size)))
         == kept
     }
