@@ -145,19 +145,19 @@ fn list_yarns(chart: Chart) -> List<ListedYarn> {
 
 fn lay_out(chart: Chart) -> Layout {
   claim fails
-    == (list_yarns(chart).size > 255 or passes.joined(passes.plan(chart).passes).size > 65_535)
+    == (list_yarns(chart).size > 255 or passes.joined(passes.split(chart).passes).size > 65_535)
   claim if succeeds and chart.is_printable() and not chart.is_flat {
-    stores(result, passes.plan(chart))
+    stores(result, passes.split(chart))
   }
 
   yarns = list_yarns(chart)
   if yarns.size > max_yarns { fail TooComplex.too_many_yarns(yarns.size) }
 
-  // Counting first saves planning a huge chart only to refuse it.
+  // Counting first saves splitting a huge chart only to refuse it.
   pass_count = chart.rows.sum(row => passes.yarns_in(row).size)
   if pass_count > max_passes { fail TooComplex.too_many_passes(pass_count) }
 
-  sequence = passes.plan(chart).passes.flatten()
+  sequence = passes.split(chart).passes.flatten()
   notes = notes_for(sequence, yarns)
   Layout { width: chart.width, yarns, notes, bits: sequence.map(pass => pack(pass.needles)) }
 }
@@ -165,10 +165,10 @@ fn lay_out(chart: Chart) -> Layout {
 pub fn encode(chart: Chart) -> Block {
   // It's only refused if the block's counts couldn't hold its yarns or its passes.
   claim fails
-    == (list_yarns(chart).size > 255 or passes.joined(passes.plan(chart).passes).size > 65_535)
+    == (list_yarns(chart).size > 255 or passes.joined(passes.split(chart).passes).size > 65_535)
   claim if succeeds and chart.is_printable() and not chart.is_flat {
     any layout: Layout {
-      result == layout.bytes() and stores(layout, passes.plan(chart))
+      result == layout.bytes() and stores(layout, passes.split(chart))
     }
   }
 
@@ -241,7 +241,7 @@ fn knit_layout(layout: Layout) -> Pattern {
   passes.knit(sequence, layout.width, key) else fail Malformed {}
 }
 
-// The passes are the stored ones, which needn't be those that `encode` would plan.
+// The passes are the stored ones, which needn't be those that `encode` would choose.
 pub fn decode(block: [u8]) -> Pattern {
   claim never panics
   claim terminates

@@ -127,7 +127,7 @@ fn Design.into_chart(take self) -> Chart {
 
 fn Design.into_pattern(take self) -> Pattern {
   match take self {
-    :charted(chart) => passes.plan(chart)
+    :charted(chart) => passes.split(chart)
     :stored(_, pattern) => pattern
   }
 }
@@ -205,7 +205,7 @@ fn run(command: Command) -> u8 {
       }
     } else {
       any read_chart(from) returned chart {
-        identical(from, file) and floats.has_no_long_strand(passes.plan(chart), options.max_float)
+        identical(from, file) and floats.has_no_long_strand(passes.split(chart), options.max_float)
       }
     }
   }

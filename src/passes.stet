@@ -112,15 +112,15 @@ fn best_endings(rows: [List<Yarn>]) -> List<List<Yarn>> {
 }
 
 // Starts with the yarn that's threaded, if the row uses it, and ends on one of `endings` if it can.
-fn yarn_order(row: [Yarn], threaded: Yarn?, endings: [Yarn]) -> List<Yarn> {
+fn order_for_fewest_changes(row: [Yarn], threaded: Yarn?, endings: [Yarn]) -> List<Yarn> {
   claim lists_each_once(result, row)
 
   last = endings.first_where(yarn => yarn != threaded)
   yarns_in(row).sorted_by(yarn => if yarn == threaded { 0 } else if yarn == last { 2 } else { 1 })
 }
 
-// Puts each row's passes in the order that takes the fewest yarn changes.
-pub fn plan(chart: Chart) -> Pattern {
+// Splits each row into passes, in the order that takes the fewest yarn changes.
+pub fn split(chart: Chart) -> Pattern {
   claim identical(result.chart, chart)
 
   // No pass is wasted: a row has just one for each of its colors.
@@ -129,31 +129,31 @@ pub fn plan(chart: Chart) -> Pattern {
   claim result.has_regular_rows()
 
   endings = best_endings(chart.rows)
-  var planned = List<List<Pass>>()
+  var by_row = List<List<Pass>>()
   var threaded: Yarn? = none
   for at, row in chart.rows {
-    order = yarn_order(row, threaded, endings[at])
-    planned.push(split_row(row, order))
+    order = order_for_fewest_changes(row, threaded, endings[at])
+    by_row.push(split_row(row, order))
     threaded = order.last()
   }
 
-  Pattern { chart, passes: planned }
+  Pattern { chart, passes: by_row }
 }
 
 // Gives each row one pass for each of its colors, in the order that they first appear in its item
 // of `orders`. A color that isn't there comes last.
-pub fn plan_in_order(chart: Chart, orders: [List<Yarn>]) -> Pattern {
+pub fn split_in_order(chart: Chart, orders: [List<Yarn>]) -> Pattern {
   require orders.size == chart.rows.size
   claim identical(result.chart, chart)
   claim result.has_regular_rows()
 
-  var planned = List<List<Pass>>()
+  var by_row = List<List<Pass>>()
   for at, row in chart.rows {
     order = yarns_in(row).sorted_by(yarn => orders[at].find(yarn) else orders[at].size)
-    planned.push(split_row(row, order))
+    by_row.push(split_row(row, order))
   }
 
-  Pattern { chart, passes: planned }
+  Pattern { chart, passes: by_row }
 }
 
 // Says whether a yarn has to be threaded before this pass. The first pass always needs one.

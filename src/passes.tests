@@ -1,7 +1,7 @@
 import ./samples { Sample }
 
 test "a row takes one pass for each of its colors" {
-  expect plan(charts.parse("aba")).passes.flatten() == [
+  expect split(charts.parse("aba")).passes.flatten() == [
     Pass { yarn: 'a', needles: [true, false, true] },
     Pass { yarn: 'b', needles: [false, true, false] },
   ]
@@ -9,7 +9,7 @@ test "a row takes one pass for each of its colors" {
 
 test "each needle gets its charted yarn once, and no pass is wasted" (sample: Sample) {
   chart = sample.chart()
-  for at, passes in plan(chart).passes {
+  for at, passes in split(chart).passes {
     expect passes.all(pass => pass.needles.has(true))
     for needle, yarn in chart.rows[at] {
       expect passes.filter(pass => pass.needles[needle]).map(pass => pass.yarn) == [yarn]
@@ -18,7 +18,7 @@ test "each needle gets its charted yarn once, and no pass is wasted" (sample: Sa
 }
 
 fn yarn_sequence(text: Str) -> Text {
-  plan(charts.parse(text)).passes.flatten().map(pass => "{pass.yarn}").join("")
+  split(charts.parse(text)).passes.flatten().map(pass => "{pass.yarn}").join("")
 }
 
 test "the order of a row's yarns looks several rows ahead" {
@@ -48,12 +48,12 @@ fn fewest_changes(chart: Chart) -> Int? {
   costs.values().min()
 }
 
-fn changes_planned(chart: Chart) -> Int {
-  plan(chart).passes.flatten().chunks_by(pass => pass.yarn).size - 1
+fn changes_taken(chart: Chart) -> Int {
+  split(chart).passes.flatten().chunks_by(pass => pass.yarn).size - 1
 }
 
 test "no order takes fewer yarn changes" (sample: Sample) {
-  expect changes_planned(sample.chart()) == fewest_changes(sample.chart())
+  expect changes_taken(sample.chart()) == fewest_changes(sample.chart())
 }
 
 test "no order takes fewer yarn changes, for every mix of three yarns in five rows" {
@@ -61,13 +61,13 @@ test "no order takes fewer yarn changes, for every mix of three yarns in five ro
   for number in 0..mixes.size.pow(5) {
     rows = List.filled_by(5, at => mixes[number / mixes.size.pow(at) % mixes.size].char_list())
     chart = Chart { width: 3, rows }
-    expect changes_planned(chart) == fewest_changes(chart)
+    expect changes_taken(chart) == fewest_changes(chart)
   }
 }
 
-test "knitting the plan makes the chart" (sample: Sample) {
+test "knitting the passes makes the chart" (sample: Sample) {
   chart = sample.chart()
-  expect knit(plan(chart).passes.flatten(), chart.width, chart.key) == plan(chart)
+  expect knit(split(chart).passes.flatten(), chart.width, chart.key) == split(chart)
 }
 
 test "passes that drop a stitch or knit one twice make nothing" {

@@ -201,7 +201,7 @@ fn band_row(band: Band, chart: Chart, width: Width, row: Size) -> List<Yarn> {
 }
 
 // A pattern from elsewhere may have an empty pass, which threads a yarn but doesn't knit it.
-fn yarn_order(pattern: Pattern, row: Size) -> List<Yarn> {
+fn stored_order(pattern: Pattern, row: Size) -> List<Yarn> {
   stored = pattern.passes[row % pattern.passes.size]
   stored.filter_map(pass => if pass.needles.has(true) { pass.yarn } else { none })
 }
@@ -227,12 +227,12 @@ pub fn knit(plan: Plan, catalog: Catalog) -> Pattern {
 
     pattern = catalog.patterns[band.pattern]
     rows.append(List.filled_by(band.rows, row => band_row(band, pattern.chart, plan.width, row)))
-    orders.append(List.filled_by(band.rows, row => yarn_order(pattern, row)))
+    orders.append(List.filled_by(band.rows, row => stored_order(pattern, row)))
   }
 
   used = Set.of(rows.flatten())
   key.retain((yarn, _) => used.has(yarn))
-  passes.plan_in_order(Chart { width: plan.width, rows, key, is_flat: true }, orders)
+  passes.split_in_order(Chart { width: plan.width, rows, key, is_flat: true }, orders)
 }
 
 // Returns how many yarns and passes `knit` would use. Making the passes would take too long for an

@@ -63,7 +63,7 @@ fn broken_if_peak_were(chart: Str) -> List<BrokenPiece> {
   var catalog = shop()
   catalog.pieces["yoke"] = plan_of(6, "peak 1 at 2 on #")
   catalog.pieces["hem"] = plan_of(9, "peak 1 on .\nbud 1")
-  find_broken(catalog.with_pattern("peak", passes.plan(charts.parse(chart))))
+  find_broken(catalog.with_pattern("peak", passes.split(charts.parse(chart))))
 }
 
 test "a new pattern breaks just the pieces that it doesn't suit, in their order" {
