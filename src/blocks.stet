@@ -3,7 +3,7 @@
 import ./charts { Chart, Yarn }
 import ./layouts { Layout, ListedYarn, Malformed, Note, max_passes, max_yarns }
 import ./memories { Block }
-import ./passes { Pass, Pattern }
+import ./passes { Pass, Fabric }
 
 pub type TooComplex = too_many_yarns(Int) | too_many_passes(Int)
 
@@ -55,7 +55,7 @@ spec fn can_be_drawn(yarns: [ListedYarn]) -> Bool {
 
 // This is what FORMAT.md asks of a pattern's block. The writer and the reader are each proved
 // against it, so they can't agree on a slip.
-pub spec fn stores(layout: Layout, pattern: Pattern) -> Bool {
+pub spec fn stores(layout: Layout, pattern: Fabric) -> Bool {
   layout.width == pattern.chart.width
     and not pattern.chart.is_flat
     and runs(layout, passes.joined(pattern.passes))
@@ -221,9 +221,9 @@ fn follow_notes(notes: [Note], yarns: [ListedYarn], pass_count: u16) -> List<Yar
   threaded
 }
 
-fn knit_layout(layout: Layout) -> Pattern {
+fn knit_layout(layout: Layout) -> Fabric {
   claim if succeeds { stores(layout, result) }
-  claim every pattern: Pattern {
+  claim every pattern: Fabric {
     if stores(layout, pattern) { succeeds and identical(result, pattern) }
   }
 
@@ -242,10 +242,10 @@ fn knit_layout(layout: Layout) -> Pattern {
 }
 
 // The passes are the stored ones, which needn't be those that `encode` would choose.
-pub fn decode(block: [u8]) -> Pattern {
+pub fn decode(block: [u8]) -> Fabric {
   claim never panics
   claim terminates
-  claim every layout: Layout, pattern: Pattern {
+  claim every layout: Layout, pattern: Fabric {
     if block == layout.bytes() and stores(layout, pattern) {
       succeeds and identical(result, pattern)
     }

@@ -1,12 +1,12 @@
 // All that an image stores, unpacked and looked up by name.
 import ./blocks
 import ./memories { Entry, Memory, Name }
-import ./passes { Pattern }
+import ./passes { Fabric }
 import ./piece_blocks
 import ./plans { Plan }
 
 // The pieces stay as plans, since a small image can hold hundreds of millions of their stitches.
-pub data Catalog { patterns: Map<Name, Pattern>, pieces: Map<Name, Plan> }
+pub data Catalog { patterns: Map<Name, Fabric>, pieces: Map<Name, Plan> }
 
 // The name stands for just what its own block holds.
 spec fn is_unpacked(entry: Entry, catalog: Catalog) -> Bool {
@@ -39,7 +39,7 @@ pub fn decode(memory: Memory) -> Catalog {
 
   claim if succeeds { is_catalog_of(result, memory) }
 
-  var patterns = Map<Name, Pattern>(), pieces = Map<Name, Plan>()
+  var patterns = Map<Name, Fabric>(), pieces = Map<Name, Plan>()
   for at, entry in memory.entries {
     invariant every name: Name {
       memory.entries[..at].any(done => done.name == name)
@@ -82,7 +82,7 @@ pub fn Catalog.users_of(self, pattern: Name) -> List<Name> {
   @pieces.keys().filter(name => @pieces[name].bands.any(band => band.pattern == pattern))
 }
 
-pub fn Catalog.with_pattern(take self, name: Name, take pattern: Pattern) -> Catalog {
+pub fn Catalog.with_pattern(take self, name: Name, take pattern: Fabric) -> Catalog {
   claim identical(result.pieces, old @pieces)
   claim identical(result.patterns.get(name), some(old pattern))
   claim every other: Name {

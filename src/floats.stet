@@ -1,6 +1,6 @@
 // A float is the loose strand between two stitches of a yarn, behind stitches of other colors.
 import ./charts { Chart, Yarn }
-import ./passes { Pass, Pattern }
+import ./passes { Pass, Fabric }
 
 // The yarn leaves the stitch on needle `after`, and passes behind `length` stitches to its right.
 pub data Float { row: Int, after: Int, length: Int }
@@ -129,37 +129,35 @@ spec fn carries_within(pass: Pass, limit: Int, is_flat: Bool) -> Bool {
   }
 }
 
-pub spec fn has_no_long_strand(pattern: Pattern, limit: Int) -> Bool {
-  every row_passes in pattern.passes {
-    every pass in row_passes { carries_within(pass, limit, pattern.chart.is_flat) }
+pub spec fn has_no_long_strand(fabric: Fabric, limit: Int) -> Bool {
+  every row_passes in fabric.passes {
+    every pass in row_passes { carries_within(pass, limit, fabric.chart.is_flat) }
   }
 }
 
 // In a regular row, a pass knits every stitch of its color, so its strands are that color's floats.
-proof fn pass_follows_color(pattern: Pattern, limit: Size, row: Size, pass: Pass) {
-  require row < pattern.passes.size and passes.is_regular(pattern.passes[row])
-  require pattern.passes[row].has(pass), longer_than(pattern.chart, limit).is_empty()
-  claim carries_within(pass, limit, pattern.chart.is_flat)
+proof fn pass_follows_color(fabric: Fabric, limit: Size, row: Size, pass: Pass) {
+  require row < fabric.passes.size and passes.is_regular(fabric.passes[row])
+  require fabric.passes[row].has(pass), longer_than(fabric.chart, limit).is_empty()
+  claim carries_within(pass, limit, fabric.chart.is_flat)
 
-  stitches = pattern.chart.rows[row]
+  stitches = fabric.chart.rows[row]
   prove every needle, yarn in stitches { pass.needles[needle] == (yarn == pass.yarn) }
   prove every needle in 0..pass.needles.size {
-    if leaves_strand(pass, needle, pattern.chart.is_flat) {
-      knits_again_within(pass, needle, limit)
-    }
+    if leaves_strand(pass, needle, fabric.chart.is_flat) { knits_again_within(pass, needle, limit) }
   } by {
-    nothing_snags(pattern.chart, limit, row, needle)
+    nothing_snags(fabric.chart, limit, row, needle)
   }
 }
 
-pub proof fn no_pass_snags(pattern: Pattern, limit: Size) {
-  require pattern.has_regular_rows(), longer_than(pattern.chart, limit).is_empty()
-  claim has_no_long_strand(pattern, limit)
+pub proof fn no_pass_snags(fabric: Fabric, limit: Size) {
+  require fabric.has_regular_rows(), longer_than(fabric.chart, limit).is_empty()
+  claim has_no_long_strand(fabric, limit)
 
-  prove every row, row_passes in pattern.passes {
-    every pass in row_passes { carries_within(pass, limit, pattern.chart.is_flat) }
+  prove every row, row_passes in fabric.passes {
+    every pass in row_passes { carries_within(pass, limit, fabric.chart.is_flat) }
   } by {
-    pass_follows_color(pattern, limit, row, pass)
+    pass_follows_color(fabric, limit, row, pass)
   }
 }
 

@@ -61,7 +61,7 @@ spec fn is_in_block(entries: [Entry], at: Int) -> Bool {
 pub fn encode(memory: Memory) -> List<u8> {
   claim is_image_of(result, memory)
 
-  // Free space is written as zeros, so nothing is left of a pattern that was removed.
+  // Free space is written as zeros, so nothing is left of a block that was removed.
   claim every at in directory_end(memory.entries.size)..memory.size {
     is_in_block(memory.entries, at) or result[at] == 0
   }
@@ -112,7 +112,7 @@ pub fn decode(image: [u8]) -> Memory {
     result.size == image.size and has_header(image, result.entries.size)
   }
 
-  // A bad directory is never patched up: each pattern is just what the image says it is.
+  // A bad directory is never patched up: each entry is just what the image says it is.
   claim if succeeds {
     every position, entry in result.entries { is_listed(image, position, entry) }
   }

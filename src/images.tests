@@ -1,6 +1,6 @@
 import codec
 
-fn two_patterns() -> Memory {
+fn two_blocks() -> Memory {
   var memory = Memory(60)
   memory.add("a", [1, 2, 3])
   memory.add("b", [4, 5])
@@ -9,14 +9,14 @@ fn two_patterns() -> Memory {
 
 // Changes one byte, and mends the checksum so that the other checks are reached.
 fn tampered(at: Int, byte: u8) -> List<u8> {
-  var image = encode(two_patterns())
+  var image = encode(two_blocks())
   image[at] = byte
   image.store_be32(checksum_at, checksum(image))
   image
 }
 
 test "the directory grows from one end, and the blocks from the other" {
-  expect codec.hex(encode(two_patterns()))
+  expect codec.hex(encode(two_blocks()))
     == [
       "4b4e5431eeea4aa2003c0002",
       "6100000000000000000000000000000000390003",
@@ -41,13 +41,13 @@ test "the longest name and the highest address read back" {
 }
 
 test "any flipped bit is noticed" {
-  var image = encode(two_patterns())
+  var image = encode(two_blocks())
   image[each(0..60)] ^= u8(1) << each(0..8)
   expect decode(image) fails _
 }
 
 test "an image that's cut short or padded is refused" {
-  image = encode(two_patterns())
+  image = encode(two_blocks())
   expect decode([]) fails :not_an_image
   expect decode(image + [0]) fails :wrong_size
   expect decode(image[..each(4..60)]) fails :wrong_size

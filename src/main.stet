@@ -10,7 +10,7 @@ import ./floats
 import ./image_files
 import ./images
 import ./memories { MemorySize, Name }
-import ./passes { Pattern }
+import ./passes { Fabric }
 import ./piece_blocks
 import ./pieces
 import ./plans { Plan, WrittenPlan }
@@ -23,7 +23,7 @@ const usual_memory_size = 2048
 
 claim never uses files except [files.read, image_files.create, image_files.save_change]
 
-// No command can get at an image's patterns without their being checked.
+// No command can get at an image's blocks without their being checked.
 claim never uses images.decode except [sound_images.checked_decode, images.is_image]
 
 // Packs colorwork charts into a knitting machine's memory image.
@@ -81,11 +81,11 @@ fn read_plan(file: cli.File) -> WrittenPlan {
   plans.parse(text) catch e { fail UnusableFile { message: "{file.text()}: {e}" } }
 }
 
-fn knit_piece(stored: Plan, catalog: Catalog) -> Pattern {
+fn knit_piece(stored: Plan, catalog: Catalog) -> Fabric {
   pieces.knit(stored, catalog) catch _ { panic("an image's pieces are checked as it's loaded") }
 }
 
-fn knit_stored(image: SoundImage, name: Name) -> Pattern {
+fn knit_stored(image: SoundImage, name: Name) -> Fabric {
   claim if succeeds {
     if image.catalog.pieces.get(name) is some(plan) {
       pieces.is_fabric_of(result.chart, plan, image.catalog) and result.has_regular_rows()
@@ -105,13 +105,13 @@ fn knit_stored(image: SoundImage, name: Name) -> Pattern {
   image.catalog.patterns.get(name) else fail Refusal.not_stored(name)
 }
 
-fn read_stored(image: cli.File, name: Name) -> Pattern {
+fn read_stored(image: cli.File, name: Name) -> Fabric {
   knit_stored(image_files.load(image.path()), name)
 }
 
 // What FILE [NAME] stands for. A chart isn't split into passes until they're asked for, since
 // that takes much time and memory if it's large, and neither `draw` nor `floats` needs them.
-type Design = charted(Chart) | stored(Name, Pattern)
+type Design = charted(Chart) | stored(Name, Fabric)
 
 fn read_design(file: cli.File, stored_as: Name?) -> Design {
   name = stored_as else return :charted(read_chart(file))
@@ -121,20 +121,20 @@ fn read_design(file: cli.File, stored_as: Name?) -> Design {
 fn Design.into_chart(take self) -> Chart {
   match take self {
     :charted(chart) => chart
-    :stored(_, pattern) => pattern.chart
+    :stored(_, fabric) => fabric.chart
   }
 }
 
-fn Design.into_pattern(take self) -> Pattern {
+fn Design.into_fabric(take self) -> Fabric {
   match take self {
     :charted(chart) => passes.split(chart)
-    :stored(_, pattern) => pattern
+    :stored(_, fabric) => fabric
   }
 }
 
 // Floats are measured in the chart's colors, which only show the strands of regular rows.
 fn Design.into_measurable_chart(take self) -> Chart {
-  if self is :stored(name, pattern) and pattern.first_irregular_row() is some(row) {
+  if self is :stored(name, fabric) and fabric.first_irregular_row() is some(row) {
     reason = "row {row + 1} has an empty pass, or two passes of one yarn"
     fail UnusableFile { message: "{name}: the floats can't be measured, since {reason}" }
   }
@@ -182,12 +182,12 @@ fn warn_of_piece_floats(piece: Name, catalog: Catalog, max_float: Size) {
 
 fn check_floats(chart: Chart, limit: Size) -> u8 {
   claim if succeeds { (result == 0) == floats.longer_than(chart, limit).is_empty() }
-  claim every pattern: Pattern {
-    if succeeds and result == 0 and identical(pattern.chart, chart) and pattern.has_regular_rows() {
-      floats.has_no_long_strand(pattern, limit)
+  claim every fabric: Fabric {
+    if succeeds and result == 0 and identical(fabric.chart, chart) and fabric.has_regular_rows() {
+      floats.has_no_long_strand(fabric, limit)
     }
   } by {
-    floats.no_pass_snags(pattern, limit)
+    floats.no_pass_snags(fabric, limit)
   }
 
   print(reports.float_table(chart, limit))
@@ -198,10 +198,10 @@ fn run(command: Command) -> u8 {
   // If `floats` exits with 0, no pass that `passes` would show leaves a strand over the limit.
   claim if command is :floats(file, name, options) and succeeds and result == 0 {
     if name is some(wanted) {
-      any read_stored(image, stored_as) returned pattern {
+      any read_stored(image, stored_as) returned fabric {
         identical(image, file)
           and stored_as == wanted
-          and floats.has_no_long_strand(pattern, options.max_float)
+          and floats.has_no_long_strand(fabric, options.max_float)
       }
     } else {
       any read_chart(from) returned chart {
@@ -222,7 +222,7 @@ fn run(command: Command) -> u8 {
     :remove(image, name) => _ = image_files.save_change(image.path(), name, :remove)
     :list(image) => print(reports.directory_table(image_files.load(image.path())))
     :draw(file, name, options) => print(read_design(file, name).into_chart().draw(options.across))
-    :passes(file, name) => print(reports.pass_table(read_design(file, name).into_pattern()))
+    :passes(file, name) => print(reports.pass_table(read_design(file, name).into_fabric()))
     :floats(file, name, options) =>
       return check_floats(read_design(file, name).into_measurable_chart(), options.max_float)
   }

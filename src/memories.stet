@@ -1,6 +1,6 @@
-// Where things go in the machine's memory. The directory grows up from the header, and the
-// patterns' blocks grow down from the far end. A removal leaves a hole, until an addition needs the
-// space.
+// Where things go in the machine's memory. Each pattern or piece is one block of bytes. The
+// directory grows up from the header, and the blocks grow down from the far end. A removal leaves a
+// hole, until an addition needs the space.
 
 pub const header_size = 12
 pub const name_size = 16
@@ -25,12 +25,12 @@ pub fn directory_end(entry_count: Size) -> Int { header_size + entry_count * ent
 
 // The entries run from the highest address to the lowest.
 pub type Memory { pub readonly size: MemorySize, pub readonly entries: List<Entry> }
-  // No pattern shares a byte with the directory, or runs off the end.
+  // No block shares a byte with the directory, or runs off the end.
   claim every entry in @entries {
     directory_end(@entries.size) <= entry.address and entry.end() <= @size
   }
 
-  // No two patterns share a byte or a name.
+  // No two blocks share a byte or a name.
   claim every lower in 0..@entries.size {
     every upper in 0..lower {
       @entries[lower].end() <= @entries[upper].address

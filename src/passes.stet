@@ -31,8 +31,8 @@ spec fn ends_with_stitch(passes: [Pass]) -> Bool {
 // The passes of all the rows, as the machine gets them, with nothing to mark where a row ends.
 pub spec fn joined(by_row: [List<Pass>]) -> List<Pass> { by_row.flat_map(passes => passes) }
 
-// A chart, with the passes of each of its rows.
-pub type Pattern { pub readonly chart: Chart, pub readonly passes: List<List<Pass>> }
+// A chart, with the passes of each of its rows. It's one repeat of a pattern, or all of a piece.
+pub type Fabric { pub readonly chart: Chart, pub readonly passes: List<List<Pass>> }
   claim @passes.size == @chart.rows.size
     and every at, row in @chart.rows { knits(@passes[at], row) }
 
@@ -45,11 +45,11 @@ pub spec fn is_regular(passes: [Pass]) -> Bool {
   passes.all_distinct(pass => pass.yarn) and every pass in passes { pass.needles.has(true) }
 }
 
-pub spec fn Pattern.has_regular_rows(self) -> Bool {
+pub spec fn Fabric.has_regular_rows(self) -> Bool {
   every row_passes in @passes { is_regular(row_passes) }
 }
 
-pub fn Pattern.first_irregular_row(self) -> Int? {
+pub fn Fabric.first_irregular_row(self) -> Int? {
   claim (result is none) == @has_regular_rows()
   claim if result is some(row) {
     not is_regular(@passes[row]) and every below in @passes[..row] { is_regular(below) }
@@ -120,7 +120,7 @@ fn order_for_fewest_changes(row: [Yarn], threaded: Yarn?, endings: [Yarn]) -> Li
 }
 
 // Splits each row into passes, in the order that takes the fewest yarn changes.
-pub fn split(chart: Chart) -> Pattern {
+pub fn split(chart: Chart) -> Fabric {
   claim identical(result.chart, chart)
 
   // No pass is wasted: a row has just one for each of its colors.
@@ -137,12 +137,12 @@ pub fn split(chart: Chart) -> Pattern {
     threaded = order.last()
   }
 
-  Pattern { chart, passes: by_row }
+  Fabric { chart, passes: by_row }
 }
 
 // Gives each row one pass for each of its colors, in the order that they first appear in its item
 // of `orders`. A color that isn't there comes last.
-pub fn split_in_order(chart: Chart, orders: [List<Yarn>]) -> Pattern {
+pub fn split_in_order(chart: Chart, orders: [List<Yarn>]) -> Fabric {
   require orders.size == chart.rows.size
   claim identical(result.chart, chart)
   claim result.has_regular_rows()
@@ -153,7 +153,7 @@ pub fn split_in_order(chart: Chart, orders: [List<Yarn>]) -> Pattern {
     by_row.push(split_row(row, order))
   }
 
-  Pattern { chart, passes: by_row }
+  Fabric { chart, passes: by_row }
 }
 
 // Says whether a yarn has to be threaded before this pass. The first pass always needs one.
@@ -181,23 +181,21 @@ fn knit_row(passes: [Pass], width: Width) -> List<Yarn>? {
   row
 }
 
-spec fn runs_as(pattern: Pattern, passes: [Pass], width: Int) -> Bool {
-  joined(pattern.passes) == passes and pattern.chart.width == width
+spec fn runs_as(fabric: Fabric, passes: [Pass], width: Int) -> Bool {
+  joined(fabric.passes) == passes and fabric.chart.width == width
 }
 
 // Runs the passes as the machine does, moving to a new row when every needle has been knitted.
 // Returns none if a needle would be knitted twice in a row, or the last row is left unfinished.
-pub fn knit(passes: [Pass], width: Width, key: Map<Yarn, Text>) -> Pattern? {
+pub fn knit(passes: [Pass], width: Width, key: Map<Yarn, Text>) -> Fabric? {
   claim if result is some(made) {
     joined(made.passes) == passes and made.chart.width == width and identical(made.chart.key, key)
   }
 
   claim if result is some(made) { not made.chart.is_flat }
-  claim every pattern: Pattern {
-    if runs_as(pattern, passes, width) {
-      result is some(made)
-        and made.passes == pattern.passes
-        and made.chart.rows == pattern.chart.rows
+  claim every fabric: Fabric {
+    if runs_as(fabric, passes, width) {
+      result is some(made) and made.passes == fabric.passes and made.chart.rows == fabric.chart.rows
     }
   }
 
@@ -207,26 +205,26 @@ pub fn knit(passes: [Pass], width: Width, key: Map<Yarn, Text>) -> Pattern? {
     invariant stitches == stitch_count(passes[row_start..at]) and stitches < width
     invariant rows.size == by_row.size
     invariant every done in by_row { ends_with_stitch(done) }
-    invariant every pattern: Pattern {
-      if runs_as(pattern, passes, width) {
-        rows.size <= pattern.passes.size
-          and by_row == pattern.passes[..rows.size]
-          and rows == pattern.chart.rows[..rows.size]
+    invariant every fabric: Fabric {
+      if runs_as(fabric, passes, width) {
+        rows.size <= fabric.passes.size
+          and by_row == fabric.passes[..rows.size]
+          and rows == fabric.chart.rows[..rows.size]
       }
     }
 
     stitches += pass.needles.count(is_selected => is_selected)
     if stitches < width { continue }
     row_passes = passes[row_start..at + 1]
-    prove every pattern: Pattern {
-      if runs_as(pattern, passes, width) {
-        rows.size < pattern.passes.size
-          and row_passes == pattern.passes[rows.size]
-          and knits(row_passes, pattern.chart.rows[rows.size])
+    prove every fabric: Fabric {
+      if runs_as(fabric, passes, width) {
+        rows.size < fabric.passes.size
+          and row_passes == fabric.passes[rows.size]
+          and knits(row_passes, fabric.chart.rows[rows.size])
       }
     } by {
-      count_finds_row(pattern, rows.size, row_start, at)
-      count_finds_row(pattern, rows.size, row_start, at + 1)
+      count_finds_row(fabric, rows.size, row_start, at)
+      count_finds_row(fabric, rows.size, row_start, at + 1)
     }
 
     rows.push(try knit_row(row_passes, width))
@@ -235,16 +233,14 @@ pub fn knit(passes: [Pass], width: Width, key: Map<Yarn, Text>) -> Pattern? {
     stitches = 0
   }
 
-  prove every pattern: Pattern {
-    if runs_as(pattern, passes, width) { rows.size == pattern.passes.size }
+  prove every fabric: Fabric {
+    if runs_as(fabric, passes, width) { rows.size == fabric.passes.size }
   } by {
-    if rows.size < pattern.passes.size {
-      count_finds_row(pattern, rows.size, row_start, passes.size)
-    }
+    if rows.size < fabric.passes.size { count_finds_row(fabric, rows.size, row_start, passes.size) }
   }
 
   if rows.is_empty() or row_start < passes.size { return none }
 
   // allow(slow-guard): it looks at each row's size once, which is far less than knitting them.
-  Pattern { chart: Chart { width, rows, key }, passes: by_row }
+  Fabric { chart: Chart { width, rows, key }, passes: by_row }
 }

@@ -2,7 +2,7 @@
 import ./catalogs { Catalog }
 import ./charts { Chart, Width, Yarn }
 import ./memories { Name }
-import ./passes { Pattern }
+import ./passes { Fabric }
 import ./plans { Band, Plan }
 
 // Why a band can't use its pattern.
@@ -201,12 +201,12 @@ fn band_row(band: Band, chart: Chart, width: Width, row: Size) -> List<Yarn> {
 }
 
 // A pattern from elsewhere may have an empty pass, which threads a yarn but doesn't knit it.
-fn stored_order(pattern: Pattern, row: Size) -> List<Yarn> {
+fn stored_order(pattern: Fabric, row: Size) -> List<Yarn> {
   stored = pattern.passes[row % pattern.passes.size]
   stored.filter_map(pass => if pass.needles.has(true) { pass.yarn } else { none })
 }
 
-pub fn knit(plan: Plan, catalog: Catalog) -> Pattern {
+pub fn knit(plan: Plan, catalog: Catalog) -> Fabric {
   claim succeeds == can_knit(plan, catalog)
   claim if succeeds {
     is_fabric_of(result.chart, plan, catalog) and result.has_regular_rows()

@@ -4,7 +4,7 @@ import ./catalogs { Catalog }
 import ./charts { Chart, Yarn }
 import ./floats { Float }
 import ./memories { Entry, Memory }
-import ./passes { Pattern }
+import ./passes { Fabric }
 import ./pieces
 import ./plans { Plan }
 import ./sound_images { SoundImage }
@@ -13,12 +13,12 @@ fn yarn_label(chart: Chart, yarn: Yarn) -> Text {
   if chart.key.get(yarn) is some(name) { "{yarn} ({name})" } else { "{yarn}" }
 }
 
-pub fn pass_table(pattern: Pattern) -> Text {
-  chart = pattern.chart
-  sequence = pattern.passes.flatten()
+pub fn pass_table(fabric: Fabric) -> Text {
+  chart = fabric.chart
+  sequence = fabric.passes.flatten()
   var lines: List<List<Text>> = [["row", "pass", "yarn", "needles", "note"]]
   var done = 0, changes = 0
-  for row, row_passes in pattern.passes {
+  for row, row_passes in fabric.passes {
     for pass in row_passes {
       needles = pass.needles.map(is_selected => if is_selected { "1" } else { "0" }).join("")
       var line: List<Text> = ["{row + 1}", "{done + 1}", "{pass.yarn}", needles]
@@ -74,14 +74,14 @@ fn memory_map(memory: Memory) -> Text {
     start = cell * memory.size / map_width
     end = ((cell + 1) * memory.size).ceil_div(map_width)
     is_directory = start < memories.directory_end(memory.entries.size)
-    is_pattern = memory.entries.any(entry => entry.address < end and start < entry.end())
-    map.push(if is_directory { 'D' } else if is_pattern { '#' } else { '.' })
+    is_block = memory.entries.any(entry => entry.address < end and start < entry.end())
+    map.push(if is_directory { 'D' } else if is_block { '#' } else { '.' })
   }
 
   "[{map}]"
 }
 
-fn pattern_totals(pattern: Pattern) -> List<Int> {
+fn pattern_totals(pattern: Fabric) -> List<Int> {
   sequence = pattern.passes.flatten()
   yarns = passes.yarns_in(sequence.map(pass => pass.yarn))
   [pattern.chart.width, pattern.chart.rows.size, yarns.size, sequence.size]

@@ -34,19 +34,19 @@ proof fn row_fills_at_its_end(passes: [Pass], row: [Yarn], done: Int) {
 }
 
 // From the start of a row, the count first reaches the width with that row's last pass.
-proof fn count_finds_row(pattern: Pattern, row: Int, start: Int, end: Int) {
-  spec sequence = joined(pattern.passes)
+proof fn count_finds_row(fabric: Fabric, row: Int, start: Int, end: Int) {
+  spec sequence = joined(fabric.passes)
 
-  require 0 <= row < pattern.passes.size, start == joined(pattern.passes[..row]).size
+  require 0 <= row < fabric.passes.size, start == joined(fabric.passes[..row]).size
   require start <= end <= sequence.size
 
-  spec row_end = start + pattern.passes[row].size
-  claim row_end <= sequence.size and sequence[start..row_end] == pattern.passes[row]
-  claim (stitch_count(sequence[start..end]) >= pattern.chart.width) == (end >= row_end)
+  spec row_end = start + fabric.passes[row].size
+  claim row_end <= sequence.size and sequence[start..row_end] == fabric.passes[row]
+  claim (stitch_count(sequence[start..end]) >= fabric.chart.width) == (end >= row_end)
 
-  row_passes = pattern.passes[row]
-  prove sequence == joined(pattern.passes[..row]) + row_passes + joined(pattern.passes[row + 1..])
+  row_passes = fabric.passes[row]
+  prove sequence == joined(fabric.passes[..row]) + row_passes + joined(fabric.passes[row + 1..])
   done = min(end, row_end) - start
-  row_fills_at_its_end(row_passes, pattern.chart.rows[row], done)
+  row_fills_at_its_end(row_passes, fabric.chart.rows[row], done)
   prove sequence[start..end] == row_passes[..done] + sequence[start + done..end]
 }
