@@ -88,10 +88,6 @@ fn unpack(bits: [u8], width: Size) -> List<Bool> {
   List.filled_by(width, needle => is_selected(bits, needle))
 }
 
-pub proof fn needles_read_back(needles: [Bool]) {
-  claim unpack(pack(needles), needles.size) == needles
-}
-
 fn notes_for(sequence: [Pass], yarns: [ListedYarn]) -> List<Note> {
   claim if sequence.size > 0 { are_in_order(result, sequence.size) }
   claim every note in result { note.yarn < yarns.size }

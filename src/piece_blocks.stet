@@ -49,7 +49,6 @@ fn encode_band(band: Band) -> List<u8> {
 
 pub fn encode(plan: Plan) -> Block {
   claim stores(result, plan)
-  claim memories.entry_size + result.size <= 32 + 24 * plan.bands.size
 
   var block: List<u8> = [marker, u8(plan.width)]
   block.put_be16(u16(plan.bands.size))

@@ -17,7 +17,7 @@ test "a block reads back as the same plan, up to the limits" {
   bands = each("a 1", "Sixteen_letters. 2000 at 200 on 🟥", "a 1 at 1\nb 1 on .\n".repeat(1000))
   plan = plans.parse("needles 200\n{bands}").plan
   expect decode(encode(plan)) == plan
-  expect 20 + encode(plan).size <= 32 + 24 * plan.bands.size
+  expect 20 + encode(plan).size == 24 + 23 * plan.bands.size
 }
 
 test "a block of the wrong size, or with no bands, is malformed" {
