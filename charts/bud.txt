@@ -1,0 +1,8 @@
+g = green
+o = red
+. = cream
+
+...g...
+ooooooo
+.o...o.
+...o...

@@ -1,0 +1,5 @@
+. = cream
+# = navy
+
+..#.
+.###

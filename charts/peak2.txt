@@ -1,0 +1,6 @@
+. = cream
+# = teal
+
+...#..
+..###.
+.#####
