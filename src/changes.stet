@@ -7,7 +7,7 @@ import ./charts
 import ./images
 import ./memories { Block, Memory, Name }
 import ./piece_blocks
-import ./pieces { BrokenPiece }
+import ./pieces
 import ./plans { Plan }
 import ./refusals { PlanSource, Refusal }
 import ./sound_images { SoundImage, checked_decode, checked_encode }

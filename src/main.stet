@@ -11,7 +11,6 @@ import ./image_files
 import ./images
 import ./memories { MemorySize, Name }
 import ./passes { Fabric }
-import ./piece_blocks
 import ./pieces
 import ./plans { Plan, WrittenPlan }
 import ./refusals { PlanSource, Refusal }
