@@ -180,7 +180,7 @@ A packed pattern is knitted back and compared with its chart. The new image is r
 ### What's only tested
 **Reading and printing text.** The proofs don't compare a chart or a plan with the text that it was read from, and they end before anything is printed. So it's only tested which characters can be stitches, how names are trimmed and composed, which mistake or refusal is reported, and what the warnings and tables say.
 
-**The commands from end to end.** The proofs don't cover all of how a command passes its files, names and options from one step to the next, and apart from unpacking they don't rule out a crash or a hang. Instead, a model of the machine, which shares no code with the program, knits from the saved file after generated commands. `draw`, `passes`, `floats`, `list` and the warnings have to agree with it.
+**The commands from end to end.** The proofs don't cover all of how a command passes its files, names and options from one step to the next, and apart from unpacking they don't rule out a crash or a hang. Instead, a model of the machine, which shares no code with the program, knits from the saved file after generated commands. `draw`, `passes`, `floats`, `list` and the warnings have to agree with it, even on which patterns `floats` can't measure.
 
 **Order and placement.** It's only tested that a chart's passes take the fewest yarn changes, that a piece's passes and key are in the right order, that a packed pattern has no needless note or stray bit, and that a replacement is placed as if the old pattern had been removed first.
 
