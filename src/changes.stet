@@ -64,8 +64,9 @@ spec fn free_without(memory: Memory, name: Name) -> Int {
   memory.size - 12 - others.sum(entry => 20 + entry.block.size)
 }
 
-fn apply(image: SoundImage, name: Name, wanted: Change) -> Memory {
-  spec was = image.memory
+// This takes the image so that its catalog is freed before the new one is built, which is faster.
+fn apply(take image: SoundImage, name: Name, wanted: Change) -> Memory {
+  spec was = (old image).memory
   claim if succeeds {
     (every entry in was.entries { entry.name == name or result.holds(entry.name, entry.block) })
       and every entry in result.entries { entry.name == name or was.holds(entry.name, entry.block) }
@@ -73,7 +74,7 @@ fn apply(image: SoundImage, name: Name, wanted: Change) -> Memory {
 
   // A name is only called taken or unknown if it is.
   claim if fails Refusal(:name_taken(_, kind)) {
-    was.has(name) and (kind is :piece) == image.catalog.pieces.has(name)
+    was.has(name) and (kind is :piece) == (old image).catalog.pieces.has(name)
   }
 
   claim if fails Refusal(:not_stored(_)) { not was.has(name) }
